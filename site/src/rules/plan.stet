@@ -1,0 +1,83 @@
+// Plans a tray's twelve rounds from its seed.
+import json { Json }
+import random { Rng }
+import ./looks { Color, Light, Look, Shape }
+import ./rounds { Round, Side, Start, Suspect, Target, highest_target, lowest_target, plain_look }
+
+// A tray looks into one suspect for each factor.
+pub table Lineup | suspects: [Suspect; 3]        | next: Lineup {
+  usual          | [:bumps, :darkness, :cloud]   | :unusual
+  unusual        | [:facets, :speckles, :sunset] | :usual
+}
+
+pub Lineup is Json
+
+// This many rounds are played before the strongest suspect is picked for a retrial.
+pub const retrial_position = 9
+
+// There are two mixed rounds, a control, a pair of trials for each suspect, another pair for
+// `retried`, and a last round in which the player's pebble wears all three suspects.
+pub fn rounds_for(seed: u32, lineup: Lineup, retried: Suspect) -> List<Round> {
+  var rng = random.new(seed)
+  [first, second, third] = lineup.suspects
+  opening = mixed_round(edit rng, opening_look, :rough)
+  warm_up = mixed_round(edit rng, any_look(edit rng), :glassy)
+  control = rounds.control(any_look(edit rng), any_target(edit rng), :rough)
+  shape = trial_pair(edit rng, first)
+  color = trial_pair(edit rng, second)
+  light = trial_pair(edit rng, third)
+  retrial = trial_pair(edit rng, retried)
+  disguised = first.put_on(second.put_on(third.put_on(plain_look)))
+  finale = rounds.mixed(plain_look, disguised, any_target(edit rng), :rough)
+
+  // The halves of the first pairs are kept apart, so that one's answer is less fresh in the other.
+  [
+    opening,
+    warm_up,
+    control,
+    shape.0,
+    color.0,
+    light.0,
+    shape.1,
+    color.1,
+    light.1,
+    retrial.0,
+    retrial.1,
+    finale,
+  ]
+}
+
+// The first reference shows the window plainly, which teaches the player what to look for.
+const opening_look = Look { shape: :smooth, color: :red, light: :noon }
+
+fn mixed_round(edit rng: Rng, reference: Look, start: Start) -> Round {
+  yours = Look {
+    shape: pick(edit rng, Shape.all.filter(shape => shape != reference.shape)),
+    color: pick(edit rng, Color.all.filter(color => color != reference.color)),
+    light: pick(edit rng, Light.all.filter(light => light != reference.light)),
+  }
+
+  rounds.mixed(reference, yours, any_target(edit rng), start)
+}
+
+// A pair shares its setting and its start, so that any pull that those have cancels out.
+fn trial_pair(edit rng: Rng, suspect: Suspect) -> (Round, Round) {
+  setting = any_look(edit rng)
+  start = pick(edit rng, Start.all)
+  wearers: (Side, Side) = if rng.chance(0.5) { (:yours, :reference) } else { (:reference, :yours) }
+  first = rounds.trial(suspect, wearers.0, setting, any_target(edit rng), start)
+  second = rounds.trial(suspect, wearers.1, setting, any_target(edit rng), start)
+  (first, second)
+}
+
+fn any_look(edit rng: Rng) -> Look {
+  Look {
+    shape: pick(edit rng, Shape.all),
+    color: pick(edit rng, Color.all),
+    light: pick(edit rng, Light.all),
+  }
+}
+
+fn any_target(edit rng: Rng) -> Target { rng.between(lowest_target, highest_target) }
+
+fn pick<T: Copy>(edit rng: Rng, choices: [T]) -> T { choices[rng.below(choices.size)] }

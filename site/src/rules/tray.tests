@@ -1,0 +1,65 @@
+import ./looks { Factor }
+import ./rounds { Kind, Suspect }
+
+// Plays a whole tray as someone who takes `weakness` for three steps of shine.
+fn played(seed: u32, lineup: Lineup, weakness: Suspect) -> Tray {
+  var tray = Tray(seed, lineup: lineup)
+  while tray.next_round() is some(round) {
+    miss = match round.kind {
+      :trial(suspect, :yours) if suspect == weakness => -3
+      :trial(suspect, :reference) if suspect == weakness => 3
+      else => 0
+    }
+
+    tray.record(Attempt { round, answer: round.target + miss })
+  }
+
+  tray
+}
+
+test "a tray finds a player's one weakness, and tries it again" (seed: u32, lineup: Lineup) {
+  weakness = lineup.suspects[each(0..3)]
+  tray = played(seed, lineup, weakness)
+  expect tray.attempts.size == 12 and tray.exact_matches() == 8 and tray.average_miss() == 1.0
+  for found in tray.findings() {
+    if found.suspect == weakness {
+      expect (found.verdict(), found.trials, found.strength()) == (:looked_shinier, 4, 3.0)
+    } else {
+      expect (found.verdict(), found.trials) == (:no_clear_effect, 2)
+    }
+  }
+}
+
+test "rounds change three things, then none, then one at a time, then three" (
+  seed: u32,
+  lineup: Lineup,
+) {
+  changes = played(seed, lineup, :bumps).attempts.map(attempt => {
+    Factor.all.count(factor => attempt.round.reference.differs_in(attempt.round.yours, factor))
+  })
+
+  expect changes == [3, 3, 0, 1, 1, 1, 1, 1, 1, 1, 1, 3]
+}
+
+test "the halves of a pair are mirror images" (seed: u32, lineup: Lineup) {
+  attempts = played(seed, lineup, :cloud).attempts
+  for (i, j) in [(3, 6), (4, 7), (5, 8), (9, 10)] {
+    (a, b) = (attempts[i].round, attempts[j].round)
+    expect (a.reference, a.yours, a.start) == (b.yours, b.reference, b.start)
+  }
+}
+
+test "an answer that's sent twice is recorded once" (seed: u32) {
+  var tray = Tray(seed)
+  for count in 1..=well_count {
+    attempt = Attempt { round: tray.next_round() else panic("there's room"), answer: 10 }
+    tray.record(attempt)
+    tray.record(attempt)
+    expect tray.attempts.size == count
+  }
+}
+
+test "a tray reads back as it was saved" (seed: u32, lineup: Lineup) {
+  tray = played(seed, lineup, :darkness)
+  expect json.try_decode<Tray>(json.encode(tray)) == tray
+}
