@@ -46,4 +46,13 @@ pub fn Look.differs_in(self, other: Look, factor: Factor) -> Bool {
   }
 }
 
+// Returns this look with one factor taken from `other`.
+pub fn Look.borrowing(self, factor: Factor, other: Look) -> Look {
+  match factor {
+    :shape => Look { ..self, shape: other.shape }
+    :color => Look { ..self, color: other.color }
+    :light => Look { ..self, light: other.light }
+  }
+}
+
 pub fn Look.description(self) -> Text { "{@shape.label} {@color.label}, {@light.label}" }

@@ -26,13 +26,7 @@ pub table Suspect.put_on(self, look: Look) -> Look {
 // Every suspect is compared with its part of this look.
 pub const plain_look = Look { shape: :smooth, color: :cream, light: :noon }
 
-pub fn Suspect.take_off(self, look: Look) -> Look {
-  match @factor {
-    :shape => Look { ..look, shape: plain_look.shape }
-    :color => Look { ..look, color: plain_look.color }
-    :light => Look { ..look, light: plain_look.light }
-  }
-}
+pub fn Suspect.take_off(self, look: Look) -> Look { look.borrowing(@factor, plain_look) }
 
 pub type Side = reference | yours
 

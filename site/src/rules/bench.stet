@@ -1,0 +1,92 @@
+// The bench holds one round while it's played, and then while its answer is shown.
+import ./looks { Factor, Look }
+import ./polish { Step, first_step, last_step }
+import ./rounds { Attempt, Round }
+
+pub data Pebble { look: Look, step: Step }
+
+pub type Bench {
+  pub readonly round: Round,
+  pub readonly yours: Pebble,
+  pub readonly has_tumbled: Bool = false,
+  pub readonly answer: Step? = none,
+}
+  // Until it's answered, the player's pebble wears exactly the round's disguise.
+  claim if @answer is none { @yours.look == @round.yours }
+
+pub fn Bench.new(round: Round) -> Bench {
+  // A round never starts out solved.
+  claim result.yours.step != round.target
+
+  Bench { round, yours: Pebble { look: round.yours, step: round.start.step } }
+}
+
+// Shows an answer, with both pebbles in the same shape, color and light.
+pub fn Bench.revealing(attempt: Attempt) -> Bench {
+  claim result.yours == Pebble { look: result.reference().look, step: attempt.answer }
+  claim result.attempt() == attempt
+
+  yours = Pebble { look: attempt.round.reference, step: attempt.answer }
+  Bench { round: attempt.round, yours, answer: attempt.answer }
+}
+
+pub fn Bench.reference(self) -> Pebble { Pebble { look: @round.reference, step: @round.target } }
+
+pub fn Bench.attempt(self) -> Attempt? { Attempt { round: @round, answer: try @answer } }
+
+// The tumbler goes on working after an answer, so that the player can find what they missed.
+pub fn Bench.tumble_to(edit self, wanted: Int) {
+  claim if first_step <= wanted <= last_step { @yours.step == wanted }
+  claim @answer == old @answer and @round == old @round
+
+  step = polish.nearest_step(wanted)
+  if step != @yours.step { @has_tumbled = true }
+  @yours.step = step
+}
+
+// The starting step is never right, so an answer without any tumbling can only be a slip.
+pub fn Bench.can_answer(self) -> Bool { @has_tumbled and @answer is none }
+
+pub fn Bench.call_match(edit self) -> Attempt? {
+  claim (result is not none) == old @can_answer()
+  claim if result is none { self == old self }
+  claim if result is some(attempt) {
+    attempt == Attempt { round: old @round, answer: old @yours.step }
+      and self == Bench.revealing(attempt)
+  }
+
+  if not @can_answer() { return none }
+  attempt = Attempt { round: @round, answer: @yours.step }
+  self = Bench.revealing(attempt)
+  attempt
+}
+
+pub fn Bench.is_wearing(self, factor: Factor) -> Bool {
+  @yours.look.differs_in(@round.reference, factor)
+}
+
+// After an answer, this puts one of the round's differences back, or takes it away again.
+pub fn Bench.toggle(edit self, factor: Factor) {
+  claim @yours.step == old @yours.step and @answer == old @answer
+
+  if @answer is none { return }
+  source = if @is_wearing(factor) { @round.reference } else { @round.yours }
+  @yours.look = @yours.look.borrowing(factor, source)
+}
+
+spec fn tumbled(bench: Bench, wanted: Step) -> Bench {
+  var after = bench
+  after.tumble_to(wanted)
+  after
+}
+
+// Whatever the player has done, the tumbler can still reach the match, with room on either side.
+pub proof fn match_is_in_reach(bench: Bench) {
+  claim tumbled(bench, bench.round.target).yours.step == bench.reference().step
+  claim first_step + 4 <= bench.reference().step <= last_step - 4
+}
+
+// A player who goes straight to the match is never kept from giving it as their answer.
+pub proof fn match_can_be_answered(round: Round) {
+  claim tumbled(Bench(round), round.target).can_answer()
+}
