@@ -41,27 +41,36 @@ fn direction_of(index: Int) -> Vec3 {
 pub fn carve(shape: Shape) -> List<Vertex> {
   carver = Carver {
     shape,
-    lumps: Waves(3 + Int(shape), 6, 2),
-    bumps: Waves(11, 14, 11),
+    lumps: Waves(4, 8, 3),
+    wiggles: Waves(11, 14, 11),
     swirls: Waves(5, 12, 3.2),
-    facets: facet_directions(26),
+    knobs: scattered_directions(110),
+    facets: scattered_directions(30),
   }
 
   List.filled_by(6 * row_size * row_size, i => carver.vertex(direction_of(i)))
 }
 
-type Carver { shape: Shape, lumps: Waves, bumps: Waves, swirls: Waves, facets: List<Vec3> }
+type Carver {
+  shape: Shape,
+  lumps: Waves,
+  wiggles: Waves,
+  knobs: List<Vec3>,
+  swirls: Waves,
+  facets: List<Vec3>,
+}
 
 const proportions = vec3(1, 0.8, 0.66)
 
-// A spiral spreads these evenly, and then each is nudged so that the stone doesn't look cut.
-fn facet_directions(count: Size) -> List<Vec3> {
+// A spiral spreads these evenly, and then each is nudged so that the stone doesn't look man-made.
+fn scattered_directions(count: Size) -> List<Vec3> {
   var rng = random.new(7)
   List.filled_by(count, i => {
     z = 1 - (2 * F32(i) + 1) / F32(count)
     (ring, angle) = (sqrt(1 - z * z), 2.4 * F32(i))
     (
-      vec3(ring * cos(angle), ring * sin(angle), z) + noise.any_direction(edit rng) * 0.22
+      vec3(ring * cos(angle), ring * sin(angle), z)
+        + noise.any_direction(edit rng) * (1.2 / sqrt(F32(count)))
     ).normalize_or_zero()
   })
 }
@@ -70,23 +79,31 @@ fn facet_directions(count: Size) -> List<Vec3> {
 fn Carver.relief(self, direction: Vec3) -> F32 {
   match @shape {
     :smooth => 0
-    :bumpy => 0.034 * @bumps.at(direction)
-    :rippled => 0.014 * sin(18 * direction.dot(vec3(0.8, 0.5, 0.3)) + 2 * @swirls.at(direction))
-    :faceted => 0.75 * (0.96 / @nearest_facet(direction) - 1)
+    :bumpy => 0.072 * (closeness(direction, @knobs, 80) - 0.9)
+    :rippled => 0.013 * sin(22 * direction.dot(vec3(0.8, 0.5, 0.3)) + 2 * @swirls.at(direction))
+    :faceted => 0.62 * (0.97 / @nearest_facet(direction) - 1)
   }
+}
+
+// Adds up a bell around each of `centers`. They're 1 high, and `sharpness` makes them narrower.
+fn closeness(direction: Vec3, centers: [Vec3], sharpness: F32) -> F32 {
+  var total: F32 = 0
+  for center in centers {
+    falloff = sharpness * (1 - center.dot(direction))
+    if falloff < 24 { total += exp(-falloff) }
+  }
+
+  total
 }
 
 // The cosine of the angle to the nearest facet. It's a soft maximum, which rounds off the edges.
 fn Carver.nearest_facet(self, direction: Vec3) -> F32 {
-  sharpness: F32 = 48
-  var total: F32 = 0
-  for facet in @facets { total += exp(sharpness * facet.dot(direction)) }
-  ln(total) / sharpness
+  1 + ln(closeness(direction, @facets, 70)) / 70
 }
 
 fn Carver.position(self, toward: Vec3) -> Vec3 {
   direction = toward.normalize_or_zero()
-  direction * proportions * (1 + 0.06 * @lumps.at(direction) + @relief(direction))
+  direction * proportions * (1 + 0.085 * @lumps.at(direction) + @relief(direction))
 }
 
 fn Carver.vertex(self, direction: Vec3) -> Vertex {
@@ -98,7 +115,7 @@ fn Carver.vertex(self, direction: Vec3) -> Vertex {
     position,
     normal: normal.normalize_or_zero(),
     in_stone: direction * proportions,
-    swirl: @swirls.at(direction) + 0.07 * @bumps.at(direction),
+    swirl: @swirls.at(direction) + 0.07 * @wiggles.at(direction),
     exposure: saturate(1 + 5 * @relief(direction)),
   }
 }

@@ -24,19 +24,19 @@ pub fn daylight(light: Light) -> Daylight {
   match light {
     :noon => Daylight {
       bearing: -0.65,
-      tilt: 0.85,
+      tilt: 0.8,
       half_width: 0.34,
       half_height: 0.46,
       columns: 2,
       rows: 3,
       high_sky: rgb(4.6, 5.6, 7.2),
       low_sky: rgb(6.6, 6.5, 6.0),
-      trees: rgb(1.3, 2.0, 0.9),
+      trees: rgb(1.9, 2.4, 1.5),
       walls: rgb(0.13, 0.125, 0.12),
     }
     :overcast => Daylight {
       bearing: -0.3,
-      tilt: 0.85,
+      tilt: 0.8,
       half_width: 0.78,
       half_height: 0.5,
       columns: 3,
@@ -48,13 +48,13 @@ pub fn daylight(light: Light) -> Daylight {
     }
     :sunset => Daylight {
       bearing: 1.0,
-      tilt: 1.05,
+      tilt: 0.95,
       half_width: 0.4,
-      half_height: 0.36,
+      half_height: 0.42,
       columns: 2,
       rows: 2,
-      high_sky: rgb(6.5, 4.0, 4.2),
-      low_sky: rgb(13, 6.4, 2.0),
+      high_sky: rgb(6.0, 4.3, 4.2),
+      low_sky: rgb(10, 6, 2.2),
       trees: rgb(1.2, 0.5, 0.4),
       walls: rgb(0.09, 0.075, 0.11),
     }
@@ -135,7 +135,7 @@ pub fn Room.reflection(self, direction: Vec3, blur: F32) -> Rgb {
   window = @day.outdoors_at(at, blur) * @day.glass_at(at, blur)
 
   // The walls end at the table, and the one across from the window is the brightest.
-  wall = @day.walls + @glow * (0.45 * saturate(0.25 - facing))
+  wall = @day.walls + @glow * (0.32 * saturate(0.25 - facing))
   window + wall * (0.15 + 0.85 * blurred_edge(direction.z, blur))
 }
 

@@ -1,0 +1,56 @@
+import ../rules/looks { Color, Light }
+import ../rules/rounds { plain_look }
+
+fn still(look: Look, step: Step) -> Scene {
+  Scene { look, former: look, step, pose: Quat.identity() }
+}
+
+fn brightest_green(picture: Picture) -> u8 {
+  var brightest: u8 = 0
+  for pixel in 0..picture.width * picture.height {
+    brightest = max(brightest, picture.bytes[4 * pixel + 1])
+  }
+
+  brightest
+}
+
+test "in every look, neighboring steps give different pictures" (look: Look, step: Step) {
+  set_time_limit(120s)
+  studio = open()
+  neighbor = if step == 1 { 2 } else { step - 1 }
+  expect photograph(studio, still(look, step), 40) != photograph(studio, still(look, neighbor), 40)
+}
+
+test "under every window, the highlight gets brighter with polish" {
+  studio = open()
+  for light in Light.all {
+    look = Look { shape: :smooth, color: :black, light }
+    peaks =
+      [1, 5, 9, 13, 17, 20].map(step => brightest_green(photograph(studio, still(look, step), 80)))
+    for i in 1..peaks.size { expect peaks[i] > peaks[i - 1] }
+  }
+}
+
+test "a pebble has no pinholes, and doesn't touch the picture's edge" {
+  studio = open()
+  for shape in Shape.all {
+    picture = photograph(studio, still(Look { ..plain_look, shape }, 10), 200)
+    for y in 70..130 {
+      for x in 50..150 { expect picture.bytes[4 * (200 * y + x) + 3] == 255 }
+    }
+
+    for i in 0..200 { expect picture.is_clear(i) and picture.is_clear(200 * i) }
+  }
+}
+
+test "a change of look leaves no trace when it's over" {
+  studio = open()
+  changed = Scene {
+    ..still(plain_look, 9),
+    former: Look { shape: :bumpy, color: :red, light: :sunset },
+  }
+
+  expect photograph(studio, changed, 60) == photograph(studio, still(plain_look, 9), 60)
+  expect photograph(studio, Scene { ..changed, lingering: 0.1 }, 60)
+    != photograph(studio, changed, 60)
+}

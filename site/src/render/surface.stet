@@ -1,0 +1,35 @@
+// Shades one point of a pebble. This is the only place where a finish is used.
+import shading { Rgb, gray, saturate, vec3 }
+import ../rules/polish { Finish }
+import ./mesh { Vertex }
+import ./room { Room }
+
+// A finish, in the units that shading needs.
+pub type Surface { blur: F32, luster: F32, frost: F32 }
+
+pub fn Surface.new(finish: Finish) -> Surface {
+  Surface {
+    blur: F32(finish.blur) / 1500,
+    luster: F32(finish.luster) / 1000,
+    frost: F32(finish.frost) / 1000,
+  }
+}
+
+// How much a polished stone reflects when it's seen head on.
+const reflectance: F32 = 0.14
+
+// `body` is the mineral's color at this point, and `grain` says how pitted it is, from 0 to 1.
+pub fn Surface.shade(self, point: Vertex, body: Rgb, grain: F32, room: Room) -> Rgb {
+  normal = point.normal / point.normal.length()
+  mirrored = normal * (2 * normal.z) - vec3(0, 0, 1)
+
+  // Anything reflects more at a glancing angle. This is Schlick's formula for that.
+  glance = 1 - saturate(normal.z)
+  fresnel = reflectance + 0.6 * (glance * glance) * (glance * glance) * glance
+
+  // Pits scatter white light, and break up the reflection.
+  pitting = 1 + 0.5 * @frost * @frost * (grain - 0.5)
+  matte = body.mix(gray(0.5), 0.03 * @frost) * room.diffuse(normal)
+  gloss = room.reflection(mirrored, @blur) * (fresnel * @luster * pitting)
+  (matte * 0.6 + gloss) * point.exposure
+}
