@@ -1,10 +1,9 @@
-import test_tabs { css, open_tab }
+import test_tabs { css, open_tab, wait }
 
-test "the page draws a pebble" with test_tabs {
+test "the page draws a pebble on a table" with test_tabs {
   tab = open_tab("/")
-  tab.type("Step", "3")
-  tab.type("Step", "12")
-  tab.type("Step", "20")
-  expect tab.color_at(css("canvas"), 300.0, 300.0).a == 255
-  expect tab.color_at(css("canvas"), 5.0, 5.0).a == 0
+  wait(1s)
+  expect tab.color_at(css(".pebble"), 150.0, 150.0).a == 255
+  expect tab.color_at(css(".pebble"), 5.0, 5.0).a == 0
+  expect tab.color_at(css(".tabletop"), 5.0, 5.0).a == 255
 }

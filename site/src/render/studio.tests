@@ -1,8 +1,7 @@
-import ../rules/looks { Color, Light }
 import ../rules/rounds { plain_look }
 
-fn still(look: Look, step: Step) -> Scene {
-  Scene { look, former: look, step, pose: Quat.identity() }
+fn pebble_in(edit studio: Studio, scene: Scene, size: Size) -> Picture {
+  photograph(edit studio, scene, size).pebble
 }
 
 fn brightest_green(picture: Picture) -> u8 {
@@ -16,25 +15,27 @@ fn brightest_green(picture: Picture) -> u8 {
 
 test "in every look, neighboring steps give different pictures" (look: Look, step: Step) {
   set_time_limit(120s)
-  studio = open()
+  var studio = open()
   neighbor = if step == 1 { 2 } else { step - 1 }
-  expect photograph(studio, still(look, step), 40) != photograph(studio, still(look, neighbor), 40)
+  expect pebble_in(edit studio, still(look, step), 40)
+    != pebble_in(edit studio, still(look, neighbor), 40)
 }
 
 test "under every window, the highlight gets brighter with polish" {
-  studio = open()
+  var studio = open()
   for light in Light.all {
     look = Look { shape: :smooth, color: :black, light }
-    peaks =
-      [1, 5, 9, 13, 17, 20].map(step => brightest_green(photograph(studio, still(look, step), 80)))
+    peaks = [1, 5, 9, 13, 17, 20].map(
+      step => brightest_green(pebble_in(edit studio, still(look, step), 80))
+    )
     for i in 1..peaks.size { expect peaks[i] > peaks[i - 1] }
   }
 }
 
 test "a pebble has no pinholes, and doesn't touch the picture's edge" {
-  studio = open()
+  var studio = open()
   for shape in Shape.all {
-    picture = photograph(studio, still(Look { ..plain_look, shape }, 10), 200)
+    picture = pebble_in(edit studio, still(Look { ..plain_look, shape }, 10), 200)
     for y in 70..130 {
       for x in 50..150 { expect picture.bytes[4 * (200 * y + x) + 3] == 255 }
     }
@@ -44,13 +45,22 @@ test "a pebble has no pinholes, and doesn't touch the picture's edge" {
 }
 
 test "a change of look leaves no trace when it's over" {
-  studio = open()
+  var studio = open()
   changed = Scene {
     ..still(plain_look, 9),
     former: Look { shape: :bumpy, color: :red, light: :sunset },
   }
 
-  expect photograph(studio, changed, 60) == photograph(studio, still(plain_look, 9), 60)
-  expect photograph(studio, Scene { ..changed, lingering: 0.1 }, 60)
-    != photograph(studio, changed, 60)
+  expect pebble_in(edit studio, changed, 60) == pebble_in(edit studio, still(plain_look, 9), 60)
+  expect pebble_in(edit studio, Scene { ..changed, lingering: 0.1 }, 60)
+    != pebble_in(edit studio, changed, 60)
+}
+
+test "the shadow falls away from the window" {
+  var studio = open()
+  for (light, is_on_right) in [(Light.noon, true), (Light.sunset, false)] {
+    top = photograph(edit studio, still(Look { ..plain_look, light }, 9), 10).tabletop
+    (left, right) = (top.bytes[4 * (70 * top.width + 67)], top.bytes[4 * (70 * top.width + 133)])
+    expect (right < left) == is_on_right
+  }
 }

@@ -1,0 +1,77 @@
+// One pebble on its table. Each stage has a worker of its own, so two can be drawn at once.
+import browser
+import worker
+import ../render/studio { Scene, Studio }
+import ../rules/bench { Pebble }
+import ./pictures { WindowPicture }
+
+// A moving pebble is drawn as large as the device can manage in about a frame, and then again at
+// full size once it has come to rest.
+const full_size = 880
+const smallest_draft = 280
+const frame_budget = 20ms
+const settling_time = 150ms
+
+fn next_draft_size(size: Size, took: Duration) -> Size {
+  (size + if took > frame_budget { -16 } else if took < frame_budget / 2 { 16 } else { 0 }).clamp(
+    smallest_draft, full_size,
+  )
+}
+
+pub view Stage(name: Str, pebble: Pebble, shows_step: Bool) {
+  var tabletop: HTMLCanvasElement? = none
+  var has_failed = false
+  live scene = studio.still(pebble.look, pebble.step)
+
+  fn paint(canvas: HTMLCanvasElement, edit kept: worker.Kept<Studio>, wanted: Scene, size: Size) {
+    frame = await kept.run((edit opened) => studio.photograph(edit opened, wanted, size))
+    pictures.show(canvas, frame.pebble)
+    if @tabletop is some(tabletop) { pictures.show(tabletop, frame.tabletop) }
+  }
+
+  fn keep_painted(canvas: HTMLCanvasElement) {
+    var kept = await worker.keep(() => studio.open()) else {
+      @has_failed = true
+      return
+    }
+
+    var draft_size: Size = 400
+    loop {
+      (wanted, started) = (@scene, Clock.monotonic())
+      await paint(canvas, edit kept, wanted, draft_size)
+      draft_size = next_draft_size(draft_size, Clock.monotonic() - started)
+      while @scene == wanted and Clock.monotonic() - started < settling_time {
+        _ = await Window.next_frame()
+      }
+
+      if @scene == wanted { await paint(canvas, edit kept, wanted, full_size) }
+      await until @scene != wanted
+    }
+  }
+
+  <figure class="stage">
+    <div class="scene">
+      <canvas class="tabletop" aria-hidden="true" on.mount={@tabletop = element}></canvas>
+      <canvas
+        class="pebble"
+        role="img"
+        aria-label={name}
+        on.mount={await keep_painted(element)}
+      ></canvas>
+      if @has_failed {
+        <p role="alert">"The pebble couldn't be drawn. Try reloading the page."</p>
+      }
+    </div>
+    <figcaption>
+      <strong>{name}</strong>
+      <span class="step">
+        if shows_step { "Step {pebble.step}" } else { "Step ?" }
+      </span>
+      <span class="look">{pebble.look.description()}</span>
+      <WindowPicture light={pebble.look.light}/>
+    </figcaption>
+  </figure>
+}
+
+expect [5ms, 15ms, 40ms].map(took => next_draft_size(400, took)) == [416, 400, 384]
+expect next_draft_size(smallest_draft, 1s) == smallest_draft
