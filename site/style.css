@@ -5,7 +5,10 @@
 :root {
   --font-size: 15px;
   --font-heading: "Iowan Old Style", "Palatino Linotype", Palatino, Georgia, "Liberation Serif", serif;
-  --stage-height: clamp(300px, 100vh - 420px, 400px);
+  --stage-height: clamp(290px, min(100vh - 430px, 42vw), 500px);
+  --over: #f2a069;
+  --early: #86bdf0;
+  --exact: #9fd68f;
 }
 
 main {
@@ -15,4 +18,66 @@ main {
   max-width: 1180px;
   margin: 0 auto;
   padding: 14px 20px 48px;
+}
+
+h1,
+h2,
+h3,
+p {
+  margin: 0;
+}
+
+h1,
+h2,
+h3 {
+  font-family: var(--font-heading);
+  font-weight: 400;
+  letter-spacing: 0;
+}
+
+.masthead {
+  display: flex;
+  align-items: center;
+  gap: 4px;
+  padding-bottom: 8px;
+  border-bottom: 1px solid var(--border);
+}
+
+.masthead h1 {
+  margin-right: auto;
+  font-size: clamp(1.15rem, 4.6vw, 1.6rem);
+}
+
+.masthead em {
+  color: var(--primary-text);
+}
+
+.eyebrow {
+  color: var(--primary-text);
+  font-size: 0.75rem;
+  letter-spacing: 0.1em;
+  text-transform: uppercase;
+}
+
+.over {
+  color: var(--over);
+}
+
+.early {
+  color: var(--early);
+}
+
+.exact {
+  color: var(--exact);
+}
+
+@media (width < 560px) {
+  :root {
+    --stage-height: clamp(47vw, (100svh - 370px) / 2, 70vw);
+  }
+
+  main {
+    gap: 10px;
+    padding: 8px 12px 32px;
+  }
 }

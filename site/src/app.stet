@@ -1,16 +1,15 @@
+// A game of matching the gloss of two pebbles, which shows what the player mistakes for shine.
 import site
-import ./rules/bench { Pebble }
-import ./rules/polish { Step }
-import ./rules/rounds { plain_look }
-import ./views/stage { Stage }
+import ./state/game
+import ./views/workbench { Workbench }
 
 const config = site.Config { base: "./", wasm: ["site/src/render/studio"] }
 
-var step: Step = 10
-
 view Page() {
   <main class="dark">
-    <Stage name="Your pebble" pebble={Pebble { look: plain_look, step: @step }} shows_step={true}/>
-    <input type="range" aria-label="Step" min="1" max="20" value={edit @step}/>
+    <header class="masthead">
+      <h1>"How " <em>"Polished"</em> " Is That Pebble?"</h1>
+    </header>
+    if game.shown is some(shown) { <Workbench shown={shown}/> }
   </main>
 }

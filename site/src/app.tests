@@ -1,9 +1,123 @@
-import test_tabs { css, open_tab, wait }
+import test_tabs { css, open_tab }
+import ./helpers { answer, brief, colors_of, let_pebbles_settle, open_after, tumbler }
 
-test "the page draws a pebble on a table" with test_tabs {
+with test_tabs
+
+test "a round keeps its answer hidden until the player has given theirs" {
+  tab = open_after([])
+  expect brief(tab)[..2] == ["Round 1 of 12", "Shape, color and lighting all differ"]
+  expect tab.texts(css(".look"))
+    == ["Smooth red jasper, noon window", "Rippled black basalt, skylight"]
+  expect tab.texts(css(".step")) == ["Step ?", "Step 1"]
+  expect tab.count(css(".scale .target")) == 0 and tab.is_disabled("They match")
+
+  answer(tab, 13)
+  expect brief(tab) == [
+    "Round 1 of 12",
+    "Stopped 3 steps early",
+    "You chose step 13, and the reference is at step 16.",
+  ]
+  expect tab.texts(css(".look"))
+    == ["Smooth red jasper, noon window", "Smooth red jasper, noon window"]
+  expect tab.texts(css(".step")) == ["Step 16", "Step 13"]
+  expect tab.texts(css(".scale .target")) == ["16"] and tab.texts(css(".scale .answer")) == ["13"]
+
+  tab.click("On to round 2")
+  expect tab.texts(css(".step")) == ["Step ?", "Step 20"]
+  expect tab.value(tumbler) == "20" and tab.is_focused(tumbler) and tab.is_disabled("They match")
+}
+
+test "the buttons and the slider reach every step, and stop at the ends" {
+  tab = open_after([])
+  tab.click("Rewind")
+  for step in 1..=20 {
+    expect tab.value(tumbler) == "{step}"
+    tab.click("Advance")
+  }
+
+  tab.click("Rewind")
+  expect tab.value(tumbler) == "19"
+  for step in 1..=20 {
+    tab.type(tumbler, "{step}")
+    expect tab.texts(css(".step"))[1] == "Step {step}"
+  }
+}
+
+test "a trial names its one difference" {
+  tab = open_after([16, 11, 10, 7, 12])
+  expect brief(tab) == [
+    "Round 6 of 12",
+    "Only the lighting differs",
+    "The suspect is cloudy light, on the reference. Can you see past it?",
+  ]
+  expect tab.texts(css(".look"))
+    == ["Bumpy cream quartz, overcast sky", "Bumpy cream quartz, noon window"]
+}
+
+test "after the reveal, the two drawings are identical at the matching step and not beside it" {
+  set_time_limit(120s)
+  tab = open_after([])
+  tab.type(tumbler, "16")
+  let_pebbles_settle()
+  reference = colors_of(tab, "Reference")
+  expect reference[7].r > reference[7].g + 20 and reference[7].a == 255
+  expect colors_of(tab, "Your pebble") != reference
+
+  tab.click("They match")
+  let_pebbles_settle()
+  expect colors_of(tab, "Your pebble") == reference
+
+  tab.click("Advance")
+  let_pebbles_settle()
+  expect colors_of(tab, "Your pebble") != reference and colors_of(tab, "Reference") == reference
+  expect brief(tab)[1] == "An exact match"
+}
+
+test "a double click doesn't skip the answer" {
+  tab = open_after([])
+  tab.type(tumbler, "17")
+  tab.double_click("They match")
+  expect brief(tab)[1] == "Overpolished by 1 step"
+}
+
+test "a reload after an answer goes on to the next round" {
   tab = open_tab("/")
-  wait(1s)
-  expect tab.color_at(css(".pebble"), 150.0, 150.0).a == 255
-  expect tab.color_at(css(".pebble"), 5.0, 5.0).a == 0
-  expect tab.color_at(css(".tabletop"), 5.0, 5.0).a == 255
+  answer(tab, 9)
+  tab.reload()
+  expect brief(tab)[0] == "Round 2 of 12"
+}
+
+test "two tabs play one tray" {
+  first = open_after([])
+  second = open_tab("/")
+  second.type(tumbler, "4")
+  answer(first, 16)
+  expect brief(second)[0] == "Round 2 of 12" and second.value(tumbler) == "20"
+  answer(second, 12)
+  expect brief(first)[..2] == ["Round 1 of 12", "An exact match"]
+  first.click("On to round 3")
+  expect brief(first)[1] == "No disguise this time"
+}
+
+test "an answer to a tray that has been replaced unnoticed is dropped" {
+  tab = open_after([16])
+  tab.store(:local, "tray", `{"seed":8,"lineup":"usual","attempts":[]}`, is_heard: false)
+  answer(tab, 11)
+  expect brief(tab)[..2] == ["Round 1 of 12", "Shape, color and lighting all differ"]
+}
+
+test "the game goes on when nothing can be saved" {
+  tab = open_after([])
+  tab.set_storage_full(true)
+  answer(tab, 16)
+  tab.click("On to round 2")
+  answer(tab, 12)
+  expect brief(tab)[..2] == ["Round 2 of 12", "Overpolished by 1 step"]
+}
+
+test "a save that can't be read gives a fresh tray" {
+  tab = open_after([16])
+  tab.store(:local, "tray", "gravel")
+  tab.reload()
+  expect brief(tab)[0] == "Round 1 of 12"
 }

@@ -1,0 +1,42 @@
+import json
+import test_tabs { BrowserTab, TestColor, css, open_blank_tab, wait }
+import ./rules/rounds { Attempt }
+import ./rules/tray { Tray }
+
+pub const tumbler = "Time in the tumbler"
+
+// Opens the tray of seed 7, with its first rounds already answered. Its rounds and their matching
+// steps are:
+//     1  mixed, 16                      7  bumps on the reference, 12
+//     2  mixed, 11                      8  darkness on the reference, 7
+//     3  control, 10                    9  cloud on yours, 10
+//     4  bumps on yours, 7             10  retrial on the reference, 7
+//     5  darkness on yours, 12         11  retrial on yours, 11
+//     6  cloud on the reference, 16    12  mixed, 7
+pub fn open_after(answers: [Int]) -> BrowserTab {
+  var saved = Tray(7)
+  for answer in answers {
+    saved.record(Attempt { round: saved.next_round() else panic("too many answers"), answer })
+  }
+
+  tab = open_blank_tab()
+  tab.store(:local, "tray", json.encode(saved))
+  tab.set_frame_rate(4)
+  tab.visit("/")
+  tab
+}
+
+pub fn answer(tab: BrowserTab, step: Int) {
+  tab.type(tumbler, "{step}")
+  tab.click("They match")
+}
+
+pub fn brief(tab: BrowserTab) -> List<Text> { tab.texts(css(".brief > *")) }
+
+// Samples a pebble along a diagonal that runs through the noon window's highlight.
+pub fn colors_of(tab: BrowserTab, name: Str) -> List<TestColor> {
+  canvas = css("canvas[aria-label='{name}']")
+  List.filled_by(8, i => tab.color_at(canvas, 110.0 + 14.0 * F64(i), 95.0 + 14.0 * F64(i)))
+}
+
+pub fn let_pebbles_settle() { wait(5s) }

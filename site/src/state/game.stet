@@ -1,0 +1,51 @@
+// The game in progress: the saved tray, and what's on the bench.
+import storage
+import ../rules/bench { Bench }
+import ../rules/tray { Tray }
+
+fn new_seed() -> u32 { u32(Random.below(1 << 32)) }
+
+var first_tray = Tray(new_seed())
+live saved = storage.slot("tray", @first_tray, on.outside_change: follow_tray())
+pub live results = @saved.value
+
+// `unanswered` is none until the player touches the next round. While an answer is being shown, it
+// waits behind `revealed`.
+var unanswered: Bench? = none
+var revealed: Bench? = none
+
+live untouched = @results.next_round().map(round => Bench(round))
+
+// This is none once the tray is full and its last answer has been put away.
+pub live shown: Bench? = @revealed else @unanswered else @untouched
+
+// The place in the tray of the round that's shown.
+pub live position = position_of_revealed() else @results.attempts.size
+
+fn position_of_revealed() -> Size? { @results.attempts.find(try @revealed?.attempt()) }
+
+// Drops whatever no longer belongs to the tray, which another tab may have changed.
+fn follow_tray() {
+  if @unanswered?.round != @results.next_round() { @unanswered = none }
+  if position_of_revealed() is none { @revealed = none }
+}
+
+pub fn tumble_to(step: Int) {
+  var changed = @shown else return
+  changed.tumble_to(step)
+  if changed.answer is none { @unanswered = changed } else { @revealed = changed }
+}
+
+pub fn tumble_by(steps: Int) {
+  if @shown is some(shown) { tumble_to(shown.yours.step + steps) }
+}
+
+pub fn call_match() {
+  var changed = @shown else return
+  attempt = changed.call_match() else return
+  @saved.change(it => it.record(attempt))
+  @revealed = changed
+  follow_tray()
+}
+
+pub fn move_on() { @revealed = none }

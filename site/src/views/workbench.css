@@ -1,0 +1,61 @@
+.workbench {
+  display: grid;
+  grid-template-columns: minmax(0, 1fr) auto;
+  align-items: end;
+  row-gap: 12px;
+}
+
+h2 {
+  font-size: clamp(1.3rem, 5vw, 1.75rem);
+  line-height: 1.2;
+}
+
+.brief p {
+  color: var(--muted-foreground);
+}
+
+.stages,
+.controls {
+  grid-column: 1 / -1;
+}
+
+.stages {
+  display: grid;
+  grid-template-columns: 1fr 1fr;
+  gap: 12px;
+}
+
+.controls {
+  display: flex;
+  align-items: center;
+  gap: 8px 22px;
+  padding: 10px 18px;
+  border: 1px solid var(--border);
+  border-radius: 14px;
+  background: var(--card);
+}
+
+.controls > button {
+  min-width: 12.5rem;
+  height: 46px;
+  font-size: 1.05rem;
+}
+
+@media (width < 560px) {
+  .stages {
+    grid-template-columns: 1fr;
+    gap: 6px;
+  }
+
+  /* There's always room for two lines, so the pebbles stay put when the words change. */
+  .brief p {
+    min-height: 2lh;
+    font-size: 0.9rem;
+  }
+
+  .controls {
+    flex-direction: column;
+    align-items: stretch;
+    padding: 10px;
+  }
+}

@@ -1,0 +1,63 @@
+// The round that's being played or looked over: its brief, its two pebbles and its controls.
+import ../rules/bench { Bench }
+import ../rules/tray { well_count }
+import ../state/game
+import ./stage { Stage }
+import ./tumbler { Tumbler }
+import ./wording
+
+pub view Workbench(shown: Bench) {
+  is_revealed = shown.answer is not none
+
+  <section class="workbench" aria-label="The bench">
+    <Brief shown={shown}/>
+    <div class="stages">
+      <Stage name="Reference" pebble={shown.reference()} shows_step={is_revealed}/>
+      <Stage name="Your pebble" pebble={shown.yours} shows_step={true}/>
+    </div>
+    <div class="controls">
+      <Tumbler shown={shown}/>
+      <MainButton shown={shown}/>
+    </div>
+  </section>
+}
+
+view Brief(shown: Bench) {
+  <div class="brief" aria-live="polite">
+    <span class="eyebrow">"Round {game.position + 1} of {well_count}"</span>
+    if shown.attempt() is some(attempt) {
+      <h2 class={wording.tone(attempt.miss())}>{wording.outcome(attempt.miss())}</h2>
+      <p>{wording.comparison(attempt)}</p>
+    } else {
+      <h2>{wording.challenge(shown.round.kind)}</h2>
+      <p>{wording.hint(shown.round.kind)}</p>
+    }
+  </div>
+}
+
+view MainButton(shown: Bench) {
+  fn press(event: PointerEvent) {
+    // The second half of a double click would skip the answer that the first half asked for.
+    if event.click_count > 1 { return }
+    if shown.answer is none {
+      game.call_match()
+    } else {
+      game.move_on()
+      Window.focus("tumbler")
+    }
+  }
+
+  <button
+    class="primary"
+    disabled={shown.answer is none and not shown.can_answer()}
+    on.click={press(event)}
+  >
+    if shown.answer is none {
+      "They match"
+    } else if game.results.is_full() {
+      "See what fooled you"
+    } else {
+      "On to round {game.results.attempts.size + 1}"
+    }
+  </button>
+}
