@@ -10,6 +10,13 @@
   position: relative;
   height: var(--stage-height);
   overflow: hidden;
+  cursor: grab;
+  touch-action: none;
+  user-select: none;
+}
+
+.scene:active {
+  cursor: grabbing;
 }
 
 .tabletop,

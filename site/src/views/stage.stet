@@ -3,6 +3,7 @@ import browser
 import worker
 import ../render/studio { Scene, Studio }
 import ../rules/bench { Pebble }
+import ../state/turntable
 import ./pictures { WindowPicture }
 
 // A moving pebble is drawn as large as the device can manage in about a frame, and then again at
@@ -21,7 +22,7 @@ fn next_draft_size(size: Size, took: Duration) -> Size {
 pub view Stage(name: Str, pebble: Pebble, shows_step: Bool) {
   var tabletop: HTMLCanvasElement? = none
   var has_failed = false
-  live scene = studio.still(pebble.look, pebble.step)
+  live scene = Scene { ..studio.still(pebble.look, pebble.step), pose: turntable.pose }
 
   fn paint(canvas: HTMLCanvasElement, edit kept: worker.Kept<Studio>, wanted: Scene, size: Size) {
     frame = await kept.run((edit opened) => studio.photograph(edit opened, wanted, size))
@@ -50,7 +51,13 @@ pub view Stage(name: Str, pebble: Pebble, shows_step: Bool) {
   }
 
   <figure class="stage">
-    <div class="scene">
+    <div
+      class="scene"
+      on.pointerdown={turntable.grab(event)}
+      on.pointermove={turntable.drag(event)}
+      on.pointerup={turntable.release(event)}
+      on.pointercancel={turntable.cancel(event)}
+    >
       <canvas class="tabletop" aria-hidden="true" on.mount={@tabletop = element}></canvas>
       <canvas
         class="pebble"

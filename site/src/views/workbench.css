@@ -19,7 +19,25 @@ h2 {
   grid-column: 1 / -1;
 }
 
+.drag-hint {
+  position: absolute;
+  top: 50%;
+  left: 50%;
+  translate: -50% -50%;
+  display: flex;
+  align-items: center;
+  gap: 6px;
+  padding: 5px 13px;
+  border: 1px solid var(--border);
+  border-radius: 99px;
+  background: var(--background);
+  font-size: 0.85rem;
+  white-space: nowrap;
+  pointer-events: none;
+}
+
 .stages {
+  position: relative;
   display: grid;
   grid-template-columns: 1fr 1fr;
   gap: 12px;

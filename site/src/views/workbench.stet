@@ -1,12 +1,22 @@
 // The round that's being played or looked over: its brief, its two pebbles and its controls.
+import icons { Icon }
 import ../rules/bench { Bench }
 import ../rules/tray { well_count }
 import ../state/game
+import ../state/turntable
 import ./stage { Stage }
 import ./tumbler { Tumbler }
 import ./wording
 
 pub view Workbench(shown: Bench) {
+  live round = shown.round
+
+  task roll_in {
+    restart on @round
+
+    turntable.nudge()
+  }
+
   is_revealed = shown.answer is not none
 
   <section class="workbench" aria-label="The bench">
@@ -14,6 +24,9 @@ pub view Workbench(shown: Bench) {
     <div class="stages">
       <Stage name="Reference" pebble={shown.reference()} shows_step={is_revealed}/>
       <Stage name="Your pebble" pebble={shown.yours} shows_step={true}/>
+      if not turntable.has_been_turned {
+        <p class="drag-hint"><Icon name={icons.rotate_3d}/>"Drag a pebble to turn both"</p>
+      }
     </div>
     <div class="controls">
       <Tumbler shown={shown}/>
