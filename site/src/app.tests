@@ -73,6 +73,37 @@ test "after the reveal, the two drawings are identical at the matching step and 
   expect brief(tab)[1] == "An exact match"
 }
 
+test "each difference can be put back after the answer, and taken off again" {
+  set_time_limit(120s)
+  tab = open_after([])
+  expect not tab.is_visible(css(".disguises"))
+  answer(tab, 16)
+  expect tab.texts(css(".disguises button")) == ["Shape", "Color", "Lighting"]
+  for (button, look) in [
+    ("Shape", "Rippled red jasper, noon window"),
+    ("Color", "Smooth black basalt, noon window"),
+    ("Lighting", "Smooth red jasper, skylight"),
+  ] {
+    tab.click(button)
+    let_pebbles_settle()
+    expect tab.texts(css(".look"))[1] == look and tab.attribute(button, "aria-pressed") == "true"
+    expect colors_of(tab, "Your pebble") != colors_of(tab, "Reference")
+    tab.click(button)
+  }
+
+  let_pebbles_settle()
+  expect colors_of(tab, "Your pebble") == colors_of(tab, "Reference")
+}
+
+test "only a round's own differences are offered" {
+  tab = open_after([16, 11])
+  answer(tab, 10)
+  expect not tab.is_visible(css(".disguises"))
+  tab.click("On to round 4")
+  answer(tab, 10)
+  expect tab.texts(css(".disguises button")) == ["Shape"]
+}
+
 test "a double click doesn't skip the answer" {
   tab = open_after([])
   tab.type(tumbler, "17")

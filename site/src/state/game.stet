@@ -1,6 +1,7 @@
 // The game in progress: the saved tray, and what's on the bench.
 import storage
 import ../rules/bench { Bench }
+import ../rules/looks { Factor }
 import ../rules/tray { Tray }
 
 fn new_seed() -> u32 { u32(Random.below(1 << 32)) }
@@ -46,6 +47,10 @@ pub fn call_match() {
   @saved.change(it => it.record(attempt))
   @revealed = changed
   follow_tray()
+}
+
+pub fn toggle(factor: Factor) {
+  if edit @revealed is some(revealed) { revealed.toggle(factor) }
 }
 
 pub fn move_on() { @revealed = none }

@@ -1,8 +1,12 @@
 // One pebble on its table. Each stage has a worker of its own, so two can be drawn at once.
 import browser
+import shading { smoothstep }
 import worker
 import ../render/studio { Scene, Studio }
 import ../rules/bench { Pebble }
+import ../rules/morph { Morph }
+import ../rules/rounds { Round }
+import ../state/frames
 import ../state/turntable
 import ./pictures { WindowPicture }
 
@@ -19,10 +23,32 @@ fn next_draft_size(size: Size, took: Duration) -> Size {
   )
 }
 
-pub view Stage(name: Str, pebble: Pebble, shows_step: Bool) {
+pub view Stage(name: Str, round: Round, pebble: Pebble, shows_step: Bool) {
   var tabletop: HTMLCanvasElement? = none
   var has_failed = false
-  live scene = Scene { ..studio.still(pebble.look, pebble.step), pose: turntable.pose }
+  var change = Morph(pebble.look)
+  var last_round = round
+
+  live scene = Scene {
+    look: @change.look,
+    former: @change.former,
+    lingering: smoothstep(0, 1, @change.remaining),
+    step: pebble.step,
+    pose: turntable.pose,
+  }
+
+  // Within a round the pebble melts into each new look, but another round brings another pebble.
+  task follow_look {
+    restart on round, pebble.look
+
+    if round != @last_round or frames.prefers_stillness() { @change = Morph(pebble.look) }
+    @last_round = round
+    var ticker = await frames.start()
+    while not @change.has_reached(pebble.look) {
+      seconds = await ticker.next()
+      @change.advance(pebble.look, seconds)
+    }
+  }
 
   fn paint(canvas: HTMLCanvasElement, edit kept: worker.Kept<Studio>, wanted: Scene, size: Size) {
     frame = await kept.run((edit opened) => studio.photograph(edit opened, wanted, size))

@@ -14,6 +14,31 @@ h2 {
   color: var(--muted-foreground);
 }
 
+.disguises {
+  display: flex;
+  flex-wrap: wrap;
+  justify-content: end;
+  gap: 5px 6px;
+  width: 21rem;
+  max-width: 100%;
+}
+
+.disguises p {
+  width: 100%;
+  color: var(--muted-foreground);
+  font-size: 0.85rem;
+  text-align: end;
+}
+
+.disguises button {
+  border-radius: 99px;
+}
+
+.disguises [aria-pressed="true"] {
+  background: var(--foreground);
+  color: var(--background);
+}
+
 .stages,
 .controls {
   grid-column: 1 / -1;
@@ -57,6 +82,19 @@ h2 {
   min-width: 12.5rem;
   height: 46px;
   font-size: 1.05rem;
+}
+
+@media (width < 820px) {
+  .disguises {
+    grid-column: 1 / -1;
+    order: 1;
+    justify-content: center;
+    width: auto;
+  }
+
+  .disguises p {
+    text-align: center;
+  }
 }
 
 @media (width < 560px) {

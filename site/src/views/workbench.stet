@@ -1,6 +1,7 @@
 // The round that's being played or looked over: its brief, its two pebbles and its controls.
 import icons { Icon }
 import ../rules/bench { Bench }
+import ../rules/looks { Factor }
 import ../rules/tray { well_count }
 import ../state/game
 import ../state/turntable
@@ -21,9 +22,15 @@ pub view Workbench(shown: Bench) {
 
   <section class="workbench" aria-label="The bench">
     <Brief shown={shown}/>
+    if is_revealed { <Disguises shown={shown}/> }
     <div class="stages">
-      <Stage name="Reference" pebble={shown.reference()} shows_step={is_revealed}/>
-      <Stage name="Your pebble" pebble={shown.yours} shows_step={true}/>
+      <Stage
+        name="Reference"
+        round={shown.round}
+        pebble={shown.reference()}
+        shows_step={is_revealed}
+      />
+      <Stage name="Your pebble" round={shown.round} pebble={shown.yours} shows_step={true}/>
       if not turntable.has_been_turned {
         <p class="drag-hint"><Icon name={icons.rotate_3d}/>"Drag a pebble to turn both"</p>
       }
@@ -44,6 +51,28 @@ view Brief(shown: Bench) {
     } else {
       <h2>{wording.challenge(shown.round.kind)}</h2>
       <p>{wording.hint(shown.round.kind)}</p>
+    }
+  </div>
+}
+
+view Disguises(shown: Bench) {
+  differences =
+    Factor.all.filter(factor => shown.round.yours.differs_in(shown.round.reference, factor))
+
+  if differences.is_empty() { return }
+
+  <div class="disguises" role="group" aria-label="Differences to put back">
+    <p>
+      if shown.yours.look == shown.round.reference {
+        "Now they share a shape, color and light. Put back:"
+      } else {
+        "Changing these doesn't change the polish."
+      }
+    </p>
+    for factor in differences {
+      <button aria-pressed={shown.is_wearing(factor)} on.click={game.toggle(factor)}>
+        {factor.label}
+      </button>
     }
   </div>
 }
