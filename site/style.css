@@ -59,6 +59,10 @@ h3 {
   text-transform: uppercase;
 }
 
+.thumbnail {
+  filter: drop-shadow(2px 3px 3px #000b);
+}
+
 .over {
   color: var(--over);
 }

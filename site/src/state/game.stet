@@ -54,3 +54,5 @@ pub fn toggle(factor: Factor) {
 }
 
 pub fn move_on() { @revealed = none }
+
+pub fn review(position: Int) { @revealed = Bench.revealing(@results.attempts[position]) }

@@ -3,7 +3,8 @@ import browser
 import worker
 import ../render/picture { Picture }
 import ../render/studio
-import ../rules/looks { Light }
+import ../rules/looks { Light, Look }
+import ../rules/polish { Step }
 
 // The canvas takes the picture's size in pixels, and the style sheet stretches it to fit.
 pub fn show(canvas: HTMLCanvasElement, picture: Picture) {
@@ -24,5 +25,23 @@ pub view WindowPicture(light: Light) {
     key={light}
     aria-hidden="true"
     on.mount={await paint_window(element, light)}
+  ></canvas>
+}
+
+fn paint_thumbnail(canvas: HTMLCanvasElement, look: Look, step: Step) {
+  picture = await worker.run(() => {
+    var opened = studio.open()
+    studio.photograph(edit opened, studio.still(look, step), 280).pebble
+  }) else return
+
+  show(canvas, picture)
+}
+
+pub view Thumbnail(look: Look, step: Step) {
+  <canvas
+    class="thumbnail"
+    key={(look, step)}
+    aria-hidden="true"
+    on.mount={await paint_thumbnail(element, look, step)}
   ></canvas>
 }

@@ -31,6 +31,17 @@ pub fn outcome(miss: Int) -> Text {
   if miss > 0 { "Overpolished by {steps(miss)}" } else { "Stopped {steps(miss)} early" }
 }
 
+pub fn short_outcome(miss: Int) -> Text {
+  if miss > 0 { "{miss} over" } else if miss < 0 { "{-miss} early" } else { "Exact" }
+}
+
+pub table disguise(kind: Kind) -> Text {
+  :mixed                      => "All three\ndiffered"
+  :control                    => "No\ndisguise"
+  :trial(suspect, :yours)     => "{suspect.label}\non yours"
+  :trial(suspect, :reference) => "{suspect.label}\non reference"
+}
+
 // The class that gives a miss its color.
 pub fn tone(miss: Int) -> Literal {
   if miss > 0 { "over" } else if miss < 0 { "early" } else { "exact" }

@@ -16,6 +16,9 @@ pub view Workbench(shown: Bench) {
     restart on @round
 
     turntable.nudge()
+
+    // On a phone, the round may have been picked from a tray that's far below the bench.
+    Window.scroll_into_view("brief")
   }
 
   is_revealed = shown.answer is not none
@@ -43,7 +46,7 @@ pub view Workbench(shown: Bench) {
 }
 
 view Brief(shown: Bench) {
-  <div class="brief" aria-live="polite">
+  <div class="brief" id="brief" aria-live="polite">
     <span class="eyebrow">"Round {game.position + 1} of {well_count}"</span>
     if shown.attempt() is some(attempt) {
       <h2 class={wording.tone(attempt.miss())}>{wording.outcome(attempt.miss())}</h2>
