@@ -1,6 +1,7 @@
 // A game of matching the gloss of two pebbles, which shows what the player mistakes for shine.
 import site
 import ./state/game
+import ./views/findings { Findings }
 import ./views/wells { Wells }
 import ./views/workbench { Workbench }
 
@@ -13,5 +14,6 @@ view Page() {
     </header>
     if game.shown is some(shown) { <Workbench shown={shown}/> }
     <Wells/>
+    <Findings results={game.results}/>
   </main>
 }

@@ -26,6 +26,9 @@ pub fn open_after(answers: [Int]) -> BrowserTab {
   tab
 }
 
+// These miss by 0, +3, -1, +1, -4, -2, +1, +3, +3, +2, -3 and 0.
+pub const whole_game = [16, 14, 9, 8, 8, 14, 13, 10, 13, 9, 8, 7]
+
 pub fn answer(tab: BrowserTab, step: Int) {
   tab.type(tumbler, "{step}")
   tab.click("They match")

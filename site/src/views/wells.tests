@@ -26,7 +26,7 @@ test "a well holds the player's pebble, as they polished it" {
   wait(200ms)
 
   // The player's pebble is black, where the reference is red.
-  colors = List.filled_by(10, i => tab.color_at(css(".thumbnail"), 36.0, 16.0 + 3.0 * F64(i)))
+  colors = List.filled_by(10, i => tab.color_at(css(".tray canvas"), 36.0, 16.0 + 3.0 * F64(i)))
   expect colors.all(color => color.a == 255 and color.r <= color.b)
   expect colors.any(color => color.g > 170) == is_glossy
 }

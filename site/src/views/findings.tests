@@ -1,0 +1,36 @@
+import test_tabs { css }
+import ../helpers { open_after, whole_game }
+
+with test_tabs
+
+test "each card gives its suspect's trials and their verdict" {
+  tab = open_after(whole_game)
+  expect tab.texts(css(".findings h3")) == ["Bumps", "Dark color", "Cloudy light"]
+  expect tab.texts(css(".guilty h3")) == ["Dark color", "Cloudy light"]
+  expect tab.texts(css(".verdict")) == [
+    "Your trials show no clear pull either way.",
+    "You took dark color for about 3.0 steps of polish.",
+    "Cloudy light hid about 2.5 steps of polish from you.",
+  ]
+
+  dark = ".findings article:nth-child(2)"
+  expect tab.texts(css("{dark} .wearer"))
+    == ["On your pebble", "On the reference", "On the reference", "On your pebble"]
+  expect tab.texts(css("{dark} strong")) == ["4 early", "3 over", "2 over", "3 early"]
+  expect tab.texts(css("{dark} .over strong")) == ["3 over", "2 over"]
+}
+
+test "a bar runs from the match to the answer, on a scale that fits the worst miss" {
+  tab = open_after([16, 11, 10, 20, 8])
+  for (card, x, width) in [(1, "0", "13"), (2, "-4", "4")] {
+    chart = ".findings article:nth-child({card}) svg"
+    expect tab.attribute(css(chart), "viewBox") == "-13 0 26 10"
+    expect tab.attribute(css("{chart} rect"), "x") == x
+    expect tab.attribute(css("{chart} rect"), "width") == width
+  }
+}
+
+test "there's no verdict on half a pair of trials" {
+  tab = open_after(whole_game[..each(0, 6)])
+  expect tab.count(css(".verdict", text: "Still to be tried on both pebbles.")) == 3
+}
