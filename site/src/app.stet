@@ -1,7 +1,11 @@
 // A game of matching the gloss of two pebbles, which shows what the player mistakes for shine.
+import icons { Icon }
 import site
+import widgets/dialog
+import widgets/toasts
 import ./state/game
 import ./views/findings { Findings }
+import ./views/report { Report }
 import ./views/wells { Wells }
 import ./views/workbench { Workbench }
 
@@ -11,9 +15,23 @@ view Page() {
   <main class="dark">
     <header class="masthead">
       <h1>"How " <em>"Polished"</em> " Is That Pebble?"</h1>
+      <button
+        class="ghost"
+        aria-label="Start over"
+        disabled={game.results.attempts.is_empty()}
+        on.click={await game.start_tray(game.results.lineup)}
+      >
+        <Icon name={icons.rotate_ccw}/><span class="wide-only">"Start over"</span>
+      </button>
     </header>
-    if game.shown is some(shown) { <Workbench shown={shown}/> }
+    if game.shown is some(shown) {
+      <Workbench shown={shown}/>
+    } else {
+      <Report results={game.results}/>
+    }
     <Wells/>
     <Findings results={game.results}/>
+    <dialog.ConfirmDialog/>
+    <toasts.ToastList/>
   </main>
 }

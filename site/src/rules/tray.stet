@@ -44,6 +44,10 @@ pub fn Tray.findings(self) -> List<Finding> {
 
 pub fn Tray.exact_matches(self) -> Int { @attempts.count(attempt => attempt.miss() == 0) }
 
+pub fn Tray.overpolished(self) -> Int { @attempts.count(attempt => attempt.miss() > 0) }
+
+pub fn Tray.stopped_early(self) -> Int { @attempts.count(attempt => attempt.miss() < 0) }
+
 pub fn Tray.average_miss(self) -> F64 {
   F64(@attempts.sum(attempt => attempt.miss().abs())) / F64(max(@attempts.size, 1))
 }

@@ -1,7 +1,9 @@
 // The game in progress: the saved tray, and what's on the bench.
 import storage
+import widgets/dialog
 import ../rules/bench { Bench }
 import ../rules/looks { Factor }
+import ../rules/plan { Lineup }
 import ../rules/tray { Tray }
 
 fn new_seed() -> u32 { u32(Random.below(1 << 32)) }
@@ -56,3 +58,13 @@ pub fn toggle(factor: Factor) {
 pub fn move_on() { @revealed = none }
 
 pub fn review(position: Int) { @revealed = Bench.revealing(@results.attempts[position]) }
+
+pub fn start_tray(lineup: Lineup) {
+  detail = "A new tray replaces this one and its results."
+  if not await dialog.confirm("Start a new tray?", detail: detail, accept: "Start a new tray") {
+    return
+  }
+
+  @saved.set(Tray(new_seed(), lineup: lineup))
+  follow_tray()
+}

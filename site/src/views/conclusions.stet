@@ -1,5 +1,6 @@
 // What the page says about a tray's findings.
 import ../rules/evidence { Finding, Verdict }
+import ../rules/tray { Tray }
 
 pub fn listed(words: [Str]) -> Text {
   if words.size < 2 { return words.join("") }
@@ -28,6 +29,20 @@ pub fn headline(findings: [Finding]) -> Text {
     (true, false) => "You missed the shine behind {duller}."
     (false, false) => "You mistook {shinier} for shine, and missed the shine behind {duller}."
   }
+}
+
+fn dot(miss: Int) -> Str {
+  if miss > 0 { "🟠" } else if miss < 0 { "🔵" } else { "🟢" }
+}
+
+// This is for pasting into a message.
+pub fn summary(results: Tray) -> Text {
+  """
+    How Polished Is That Pebble?
+    {results.attempts.map(attempt => dot(attempt.miss())).join("")}
+    {results.exact_matches()} exact, and {results.average_miss().to_fixed(1)} steps off on average.
+    “{headline(results.findings())}”
+    """
 }
 
 expect listed(["bumps"]) == "bumps" and listed(["a", "b", "c"]) == "a, b and c"

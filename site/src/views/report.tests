@@ -1,0 +1,64 @@
+import test_tabs { css, open_tab }
+import ../helpers { answer, brief, open_after, tumbler, whole_game }
+
+with test_tabs
+
+test "a whole game ends in a report of what fooled the player" {
+  tab = open_after([])
+  for position, step in whole_game {
+    answer(tab, step)
+    tab.click(if position < 11 { "On to round {position + 2}" } else { "See what fooled you" })
+  }
+
+  headline = "You mistook dark color for shine, and missed the shine behind cloudy light."
+  expect tab.texts(css(".report h2")) == [headline]
+  expect tab.texts(css(".report dd")) == ["2", "6", "4", "1.9"]
+
+  tab.click("Copy results")
+  expect (tab.copied() else "").lines() == [
+    "How Polished Is That Pebble?",
+    "🟢🟠🔵🟠🔵🔵🟠🟠🟠🟠🔵🟢",
+    "2 exact, and 1.9 steps off on average.",
+    "“{headline}”",
+  ]
+
+  tab.click(css(".tray li:nth-child(5) button"))
+  expect brief(tab)[..2] == ["Round 5 of 12", "Stopped 4 steps early"]
+  tab.reload()
+  expect tab.texts(css(".report h2")) == [headline]
+}
+
+test "the headline blames only what the trials show" {
+  (answers, headline) = each(
+    ([19, 14, 13, 10, 15, 19, 15, 10, 13, 10, 14, 10], "No disguise clearly fooled you."),
+    ([16, 11, 10, 5, 9, 16, 14, 10, 10, 10, 8, 7], "You mistook bumps and dark color for shine."),
+    ([16, 11, 10, 9, 12, 16, 10, 7, 10, 5, 13, 7], "You missed the shine behind bumps."),
+  )
+
+  expect open_after(answers).texts(css(".report h2")) == [headline]
+}
+
+test "the next tray has three other suspects" {
+  tab = open_after(whole_game)
+  tab.click("Try three other suspects")
+  tab.click("Start a new tray")
+  expect brief(tab)[0] == "Round 1 of 12" and tab.count(css(".tray strong")) == 0
+  expect tab.texts(css(".findings h3")) == ["Facets", "Speckles", "Sunset light"]
+}
+
+test "starting over asks first, and then clears the bench in every tab" {
+  tab = open_after([16, 11])
+  other = open_tab("/")
+  other.click(css(".tray li:first-child button"))
+  tab.type(tumbler, "6")
+  tab.click("Start over")
+  tab.press("escape")
+  expect tab.count(css(".tray strong")) == 2 and tab.value(tumbler) == "6"
+
+  tab.click("Start over")
+  tab.click("Start a new tray")
+  for cleared in [tab, other] {
+    expect cleared.count(css(".tray strong")) == 0
+    expect cleared.texts(css(".step")) == ["Step ?", "Step 1"]
+  }
+}
