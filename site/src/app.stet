@@ -4,7 +4,9 @@ import site
 import widgets/dialog
 import widgets/toasts
 import ./state/game
+import ./state/keys
 import ./views/findings { Findings }
+import ./views/help { HelpButton }
 import ./views/report { Report }
 import ./views/wells { Wells }
 import ./views/workbench { Workbench }
@@ -12,9 +14,10 @@ import ./views/workbench { Workbench }
 const config = site.Config { base: "./", wasm: ["site/src/render/studio"] }
 
 view Page() {
-  <main class="dark">
+  <main class="dark" on.keydown={keys.press_on_page(event)}>
     <header class="masthead">
       <h1>"How " <em>"Polished"</em> " Is That Pebble?"</h1>
+      <HelpButton/>
       <button
         class="ghost"
         aria-label="Start over"

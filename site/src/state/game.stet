@@ -43,7 +43,7 @@ pub fn tumble_by(steps: Int) {
   if @shown is some(shown) { tumble_to(shown.yours.step + steps) }
 }
 
-pub fn call_match() {
+fn call_match() {
   var changed = @shown else return
   attempt = changed.call_match() else return
   @saved.change(it => it.record(attempt))
@@ -55,7 +55,14 @@ pub fn toggle(factor: Factor) {
   if edit @revealed is some(revealed) { revealed.toggle(factor) }
 }
 
-pub fn move_on() { @revealed = none }
+pub fn move_on() {
+  @revealed = none
+  if not @results.is_full() { Window.focus("tumbler") }
+}
+
+pub fn proceed() {
+  if @revealed is none { call_match() } else { move_on() }
+}
 
 pub fn review(position: Int) { @revealed = Bench.revealing(@results.attempts[position]) }
 

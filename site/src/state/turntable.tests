@@ -59,3 +59,12 @@ test "an interrupted touch leaves the pebbles where they were" {
   wait(2s)
   expect turned != before and turned == colors_of(tab, "Reference")
 }
+
+test "the keys turn the pebbles" {
+  set_time_limit(120s)
+  tab = open_twins()
+  before = colors_of(tab, "Reference")
+  tab.press("d")
+  wait(1s)
+  expect colors_of(tab, "Reference") != before
+}

@@ -3,6 +3,7 @@ import icons { Icon }
 import ../rules/bench { Bench }
 import ../rules/polish { Step, first_step, last_step }
 import ../state/game
+import ../state/keys
 
 const grits = ["Coarse grit", "Fine grit", "Pre-polish", "Polish"]
 
@@ -27,6 +28,7 @@ pub view Tumbler(shown: Bench) {
         max={last_step}
         value={Int(step)}
         on.input={game.tumble_to(value)}
+        on.keydown.enter={keys.press(event)}
       />
       <Scale shown={shown}/>
     </div>

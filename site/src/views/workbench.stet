@@ -83,13 +83,7 @@ view Disguises(shown: Bench) {
 view MainButton(shown: Bench) {
   fn press(event: PointerEvent) {
     // The second half of a double click would skip the answer that the first half asked for.
-    if event.click_count > 1 { return }
-    if shown.answer is none {
-      game.call_match()
-    } else {
-      game.move_on()
-      Window.focus("tumbler")
-    }
+    if event.click_count <= 1 { game.proceed() }
   }
 
   <button
