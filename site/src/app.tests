@@ -51,7 +51,7 @@ test "a trial names its one difference" {
     "The suspect is cloudy light, on the reference. Can you see past it?",
   ]
   expect tab.texts(css(".look"))
-    == ["Bumpy cream quartz, overcast sky", "Bumpy cream quartz, noon window"]
+    == ["Bumpy red jasper, overcast sky", "Bumpy red jasper, noon window"]
 }
 
 test "after the reveal, the two drawings are identical at the matching step and not beside it" {

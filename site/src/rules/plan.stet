@@ -21,8 +21,8 @@ pub fn rounds_for(seed: u32, lineup: Lineup, retried: Suspect) -> List<Round> {
   var rng = random.new(seed)
   [first, second, third] = lineup.suspects
   opening = mixed_round(edit rng, opening_look, :rough)
-  warm_up = mixed_round(edit rng, any_look(edit rng), :glassy)
-  control = rounds.control(any_look(edit rng), any_target(edit rng), :rough)
+  warm_up = mixed_round(edit rng, any_setting(edit rng), :glassy)
+  control = rounds.control(any_setting(edit rng), any_target(edit rng), :rough)
   shape = trial_pair(edit rng, first)
   color = trial_pair(edit rng, second)
   light = trial_pair(edit rng, third)
@@ -62,7 +62,7 @@ fn mixed_round(edit rng: Rng, reference: Look, start: Start) -> Round {
 
 // A pair shares its setting and its start, so that any pull that those have cancels out.
 fn trial_pair(edit rng: Rng, suspect: Suspect) -> (Round, Round) {
-  setting = any_look(edit rng)
+  setting = any_setting(edit rng)
   start = pick(edit rng, Start.all)
   wearers: (Side, Side) = if rng.chance(0.5) { (:yours, :reference) } else { (:reference, :yours) }
   first = rounds.trial(suspect, wearers.0, setting, any_target(edit rng), start)
@@ -70,11 +70,12 @@ fn trial_pair(edit rng: Rng, suspect: Suspect) -> (Round, Round) {
   (first, second)
 }
 
-fn any_look(edit rng: Rng) -> Look {
+// A setting has a rich color and a bright window, so there's always a highlight to judge by.
+fn any_setting(edit rng: Rng) -> Look {
   Look {
     shape: pick(edit rng, Shape.all),
-    color: pick(edit rng, Color.all),
-    light: pick(edit rng, Light.all),
+    color: pick(edit rng, [Color.red, :green, :blue, :honey]),
+    light: pick(edit rng, [Light.noon, :sunset, :skylight]),
   }
 }
 

@@ -5,7 +5,7 @@ import ../render/studio { Pose }
 import ./frames
 
 // Speeds are in radians a second, along the screen's axes.
-const gentle_spin = vec2(1.1, 0.3)
+const gentle_spin = vec2(1.8, 0.5)
 const slowest: F32 = 0.04
 const fastest: F32 = 8
 const friction: F32 = 1.8
@@ -32,9 +32,14 @@ pub fn turn_by_hand(angle: Vec2) {
   roll(angle)
 }
 
-// A moving highlight says more than a still one, so each round begins with a little spin.
-pub fn nudge() {
-  if @grip is none and not frames.prefers_stillness() { @spin = gentle_spin }
+// A moving highlight says more than a still one, so each round begins with a little spin. It's
+// wound back first by as far as it will coast, so the pebbles stop with their broad sides up.
+pub fn roll_in() {
+  if @grip is not none { return }
+  @pose = Quat.identity()
+  if frames.prefers_stillness() { return }
+  roll(-gentle_spin / friction)
+  @spin = gentle_spin
 }
 
 // A drag from the top of a stage to its bottom is about half a turn.

@@ -12,10 +12,10 @@ import ./wording
 pub view Workbench(shown: Bench) {
   live round = shown.round
 
-  task roll_in {
+  task present_round {
     restart on @round
 
-    turntable.nudge()
+    turntable.roll_in()
 
     // On a phone, the round may have been picked from a tray that's far below the bench.
     Window.scroll_into_view("brief")
