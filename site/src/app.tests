@@ -5,7 +5,7 @@ with test_tabs
 
 test "a round keeps its answer hidden until the player has given theirs" {
   tab = open_after([])
-  expect brief(tab)[..2] == ["Round 1 of 12", "Shape, color and lighting all differ"]
+  expect brief(tab)[..2] == ["Round 1 of 12", "Match the shine"]
   expect tab.texts(css(".look"))
     == ["Smooth red jasper, noon window", "Rippled black basalt, skylight"]
   expect tab.texts(css(".step")) == ["Step ?", "Step 1"]
@@ -134,7 +134,7 @@ test "an answer to a tray that has been replaced unnoticed is dropped" {
   tab = open_after([16])
   tab.store(:local, "tray", `{"seed":8,"lineup":"usual","attempts":[]}`, is_heard: false)
   answer(tab, 11)
-  expect brief(tab)[..2] == ["Round 1 of 12", "Shape, color and lighting all differ"]
+  expect brief(tab)[..2] == ["Round 1 of 12", "Match the shine"]
 }
 
 test "the game goes on when nothing can be saved" {
@@ -151,4 +151,15 @@ test "a save that can't be read gives a fresh tray" {
   tab.store(:local, "tray", "gravel")
   tab.reload()
   expect brief(tab)[0] == "Round 1 of 12"
+}
+
+test "both pebbles and the controls fit on one screen" {
+  set_time_limit(120s)
+  tab = open_after([16, 14, 9, 8])
+  for (width, height) in [(360, 700), (390, 760), (600, 900), (820, 1100), (1280, 650)] {
+    tab.resize(width, height)
+    button = tab.bounding_box("They match")
+    expect button.y + button.height <= F64(height)
+    expect not tab.overflows_horizontally(css("html"))
+  }
 }

@@ -135,7 +135,7 @@ pub fn Room.reflection(self, direction: Vec3, blur: F32) -> Rgb {
   window = @day.outdoors_at(at, blur) * @day.glass_at(at, blur)
 
   // The walls end at the table, and the one across from the window is the brightest.
-  wall = @day.walls + @glow * (0.32 * saturate(0.25 - facing))
+  wall = @day.walls * 0.55 + @glow * (0.24 * saturate(0.25 - facing))
   window + wall * (0.15 + 0.85 * blurred_edge(direction.z, blur))
 }
 

@@ -16,7 +16,7 @@ pub fn Surface.new(finish: Finish) -> Surface {
 }
 
 // How much a polished stone reflects when it's seen head on.
-const reflectance: F32 = 0.14
+const reflectance: F32 = 0.17
 
 // `body` is the mineral's color at this point, and `grain` says how pitted it is, from 0 to 1.
 pub fn Surface.shade(self, point: Vertex, body: Rgb, grain: F32, room: Room) -> Rgb {
@@ -31,5 +31,5 @@ pub fn Surface.shade(self, point: Vertex, body: Rgb, grain: F32, room: Room) -> 
   pitting = 1 + 0.5 * @frost * @frost * (grain - 0.5)
   matte = body.mix(gray(0.5), 0.03 * @frost) * room.diffuse(normal)
   gloss = room.reflection(mirrored, @blur) * (fresnel * @luster * pitting)
-  (matte * 0.6 + gloss) * point.exposure
+  (matte * 0.72 + gloss) * point.exposure
 }

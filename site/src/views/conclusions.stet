@@ -8,12 +8,12 @@ pub fn listed(words: [Str]) -> Text {
 }
 
 pub fn verdict(found: Finding) -> Text {
-  (noun, amount) = (found.suspect.noun, found.strength().to_fixed(1))
+  (label, amount) = (found.suspect.label, found.strength().to_fixed(1))
   match found.verdict() {
     :untested => "Still to be tried on both pebbles."
-    :no_clear_effect => "Your trials show no clear pull either way."
-    :looked_shinier => "You took {noun} for about {amount} steps of polish."
-    :looked_duller => "{found.suspect.label} hid about {amount} steps of polish from you."
+    :no_clear_effect => "No clear sign that this fooled you."
+    :looked_shinier => "{label} passed for about {amount} steps of polish."
+    :looked_duller => "{label} hid about {amount} steps of polish."
   }
 }
 

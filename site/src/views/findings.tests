@@ -8,9 +8,9 @@ test "each card gives its suspect's trials and their verdict" {
   expect tab.texts(css(".findings h3")) == ["Bumps", "Dark color", "Cloudy light"]
   expect tab.texts(css(".guilty h3")) == ["Dark color", "Cloudy light"]
   expect tab.texts(css(".verdict")) == [
-    "Your trials show no clear pull either way.",
-    "You took dark color for about 3.0 steps of polish.",
-    "Cloudy light hid about 2.5 steps of polish from you.",
+    "No clear sign that this fooled you.",
+    "Dark color passed for about 3.0 steps of polish.",
+    "Cloudy light hid about 2.5 steps of polish.",
   ]
 
   dark = ".findings article:nth-child(2)"

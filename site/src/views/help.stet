@@ -5,7 +5,7 @@ import ../rules/looks { Look }
 import ../state/keys
 import ./pictures { Thumbnail }
 
-const sample_look = Look { shape: :smooth, color: :blue, light: :noon }
+const sample_look = Look { shape: :smooth, color: :red, light: :noon }
 
 pub view HelpButton() {
   var is_open = false

@@ -76,3 +76,18 @@ figcaption :global(.window) {
   height: 56px;
   border-radius: 8px;
 }
+
+@media (width < 820px) {
+  figcaption {
+    inset: 8px 10px;
+  }
+
+  .look {
+    font-size: 0.75rem;
+  }
+
+  figcaption :global(.window) {
+    width: 40px;
+    height: 40px;
+  }
+}

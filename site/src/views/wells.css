@@ -29,15 +29,17 @@ button {
   width: 66px;
   height: 66px;
   border-radius: 50%;
-  background: radial-gradient(circle at 55% 62%, #3b3a35, #1c1b19 75%);
+  background: radial-gradient(circle at 55% 62%, #6a665c, #37342f 75%);
   box-shadow: inset 2px 4px 8px #000c, 0 1px 0 #ffffff24;
-  color: #a59d90;
+  color: #d6cebf;
   font: 1.15rem var(--font-heading);
 }
 
 .well :global(canvas) {
-  width: 62px;
-  height: 62px;
+  width: 70px;
+  max-width: none;
+  height: 70px;
+  margin: -2px;
 }
 
 button:hover .well {

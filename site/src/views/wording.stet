@@ -10,7 +10,7 @@ pub table wearer_name(wearer: Side) -> Str {
 
 pub fn challenge(kind: Kind) -> Text {
   match kind {
-    :mixed => "Shape, color and lighting all differ"
+    :mixed => "Match the shine"
     :control => "No disguise this time"
     :trial(suspect, _) => "Only the {suspect.factor.label.lower_ascii()} differs"
   }
@@ -18,7 +18,8 @@ pub fn challenge(kind: Kind) -> Text {
 
 pub fn hint(kind: Kind) -> Text {
   match kind {
-    :mixed => "Run the tumbler until your pebble seems as polished as the reference."
+    :mixed =>
+      "Shape, color and lighting all differ. Slide the tumbler until the two finishes seem equal."
     :control =>
       "These two differ only in polish. How close can you get when nothing is fooling you?"
     :trial(suspect, wearer) =>

@@ -103,6 +103,12 @@ h2 {
     gap: 6px;
   }
 
+  .drag-hint {
+    translate: -50% -35%;
+    padding: 1px 10px;
+    font-size: 0.75rem;
+  }
+
   /* There's always room for two lines, so the pebbles stay put when the words change. */
   .brief p {
     min-height: 2lh;

@@ -67,9 +67,9 @@ view Disguises(shown: Bench) {
   <div class="disguises" role="group" aria-label="Differences to put back">
     <p>
       if shown.yours.look == shown.round.reference {
-        "Now they share a shape, color and light. Put back:"
+        "The disguise is off. Put a difference back:"
       } else {
-        "Changing these doesn't change the polish."
+        "The polish is unchanged. Press again to undo:"
       }
     </p>
     for factor in differences {
