@@ -10,17 +10,18 @@ import ../state/frames
 import ../state/turntable
 import ./pictures { WindowPicture }
 
-// A moving pebble is drawn as large as the device can manage in about a frame, and then again at
-// full size once it has come to rest.
+// A moving pebble is drawn as large as the device can manage at 30 to 40 frames a second, and then
+// again at full size once it has come to rest.
 const full_size = 880
-const smallest_draft = 280
-const frame_budget = 20ms
+const smallest_draft = 320
 const settling_time = 150ms
 
+// The stages share this, since a coarser picture on one of them would look like less polish.
+var draft_size: Size = 400
+
 fn next_draft_size(size: Size, took: Duration) -> Size {
-  (size + if took > frame_budget { -16 } else if took < frame_budget / 2 { 16 } else { 0 }).clamp(
-    smallest_draft, full_size,
-  )
+  change = if took > 33ms { -16 } else if took < 24ms { 16 } else { 0 }
+  (size + change).clamp(smallest_draft, full_size)
 }
 
 pub view Stage(name: Str, round: Round, pebble: Pebble, shows_step: Bool) {
@@ -62,11 +63,10 @@ pub view Stage(name: Str, round: Round, pebble: Pebble, shows_step: Bool) {
       return
     }
 
-    var draft_size: Size = 400
     loop {
       (wanted, started) = (@scene, Clock.monotonic())
-      await paint(canvas, edit kept, wanted, draft_size)
-      draft_size = next_draft_size(draft_size, Clock.monotonic() - started)
+      await paint(canvas, edit kept, wanted, @draft_size)
+      @draft_size = next_draft_size(@draft_size, Clock.monotonic() - started)
       while @scene == wanted and Clock.monotonic() - started < settling_time {
         _ = await Window.next_frame()
       }
@@ -106,5 +106,5 @@ pub view Stage(name: Str, round: Round, pebble: Pebble, shows_step: Bool) {
   </figure>
 }
 
-expect [5ms, 15ms, 40ms].map(took => next_draft_size(400, took)) == [416, 400, 384]
+expect [5ms, 30ms, 40ms].map(took => next_draft_size(400, took)) == [416, 400, 384]
 expect next_draft_size(smallest_draft, 1s) == smallest_draft
