@@ -3,17 +3,16 @@
 // A suspect that looks like shine makes the player stop early when their own pebble wears it, and
 // overpolish when the reference does. A habit of always going too far moves both misses the same
 // way. So trials are counted in pairs, one on each pebble, and only their difference matters.
-import ./rounds { Attempt, Side, Suspect }
+import ./rounds { Attempt, Miss, Side, Suspect }
 
-// Two misses, in steps past the match.
-pub data Pair { on_yours: Int, on_reference: Int }
+data Pair { on_yours: Miss, on_reference: Miss }
 
 pub type Verdict = untested | no_clear_effect | looked_shinier | looked_duller
 
 // `pull` is the shine that the suspect was given, in steps, added up over all the counted trials.
 pub data Finding { key suspect: Suspect, trials: Size, pull: Int }
 
-pub fn misses(attempts: [Attempt], suspect: Suspect, wearer: Side) -> List<Int> {
+pub fn misses(attempts: [Attempt], suspect: Suspect, wearer: Side) -> List<Miss> {
   attempts
     .filter(attempt => attempt.round.kind == :trial(suspect, wearer))
     .map(attempt => attempt.miss())
@@ -33,6 +32,15 @@ fn weigh(suspect: Suspect, pairs: [Pair]) -> Finding {
 
   // A player who misses alike on both pebbles is never told that the suspect fooled them.
   claim if every pair in pairs { pair.on_yours == pair.on_reference } { not result.has_fooled() }
+
+  // A player who is pulled by a step and a half in every trial is always told so.
+  claim if pairs.size > 0 and every pair in pairs { pair.on_reference - pair.on_yours >= 3 } {
+    result.verdict() == :looked_shinier
+  }
+
+  claim if pairs.size > 0 and every pair in pairs { pair.on_reference - pair.on_yours <= -3 } {
+    result.verdict() == :looked_duller
+  }
 
   // A verdict never goes against all of its evidence.
   claim if result.verdict() == :looked_shinier {

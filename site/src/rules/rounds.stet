@@ -107,4 +107,6 @@ pub data Attempt { round: Round, answer: Step }
 pub Attempt is Json
 
 // This is positive if the player overpolished, and negative if they stopped early.
-pub fn Attempt.miss(self) -> Int { @answer - @round.target }
+pub type Miss = Int where first_step - last_step <= it <= last_step - first_step
+
+pub fn Attempt.miss(self) -> Miss { @answer - @round.target }
