@@ -31,7 +31,7 @@ view Help(on.close) {
         }
       </div>
       <p>
-        "Turn the pebbles, and run the tumbler until their finishes seem equal. Then the disguise comes off. Most rounds change just one thing, so the tray can tell what fooled you."
+        "Turn the pebbles, and run the tumbler until their finishes seem equal. Then both get the same shape, color and light. Most rounds change just one thing, so the tray can tell what fooled you."
       </p>
       <shortcuts.Sheet commands={keys.commands} class="wide-only"/>
       <button class="primary" on.click={on.close()}>"Back to the pebbles"</button>

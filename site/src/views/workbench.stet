@@ -67,7 +67,7 @@ view Disguises(shown: Bench) {
   <div class="disguises" role="group" aria-label="Differences to put back">
     <p>
       if shown.yours.look == shown.round.reference {
-        "The disguise is off. Put a difference back:"
+        "Only their polish can differ now. Put back:"
       } else {
         "The polish is unchanged. Press again to undo:"
       }
