@@ -1,5 +1,5 @@
-import test_tabs { css, open_tab }
-import ./helpers { answer, brief, colors_of, let_pebbles_settle, open_after, tumbler }
+import test_tabs { css, open_tab, wait }
+import ./helpers { answer, brief, colors_of, let_pebbles_settle, open_after, tumbler, whole_game }
 
 with test_tabs
 
@@ -162,4 +162,24 @@ test "both pebbles and the controls fit on one screen" {
     expect button.y + button.height <= F64(height)
     expect not tab.overflows_horizontally(css("html"))
   }
+}
+
+test "with reduced motion, the reveal is immediate, for the window's picture too" {
+  set_time_limit(120s)
+  tab = open_after([])
+  tab.set_reduced_motion(true)
+  tab.reload()
+  wait(500ms)
+  (left, right) = (css(".stage:nth-child(1) .window"), css(".stage:nth-child(2) .window"))
+  expect tab.color_at(left, 20.0, 10.0) != tab.color_at(right, 20.0, 10.0)
+
+  answer(tab, 16)
+  wait(600ms)
+  expect tab.color_at(left, 20.0, 10.0) == tab.color_at(right, 20.0, 10.0)
+  expect colors_of(tab, "Your pebble") == colors_of(tab, "Reference")
+}
+
+test "the page survives a player who presses things at random" {
+  set_time_limit(300s)
+  open_after(whole_game[..10]).run_random_steps(30)
 }

@@ -1,4 +1,4 @@
-import test_tabs { css }
+import test_tabs { css, wait }
 import ../helpers { open_after, whole_game }
 
 with test_tabs
@@ -33,4 +33,13 @@ test "a bar runs from the match to the answer, on a scale that fits the worst mi
 test "there's no verdict on half a pair of trials" {
   tab = open_after(whole_game[..each(0, 6)])
   expect tab.count(css(".verdict", text: "Still to be tried on both pebbles.")) == 3
+}
+
+test "a card shows a pebble without its suspect, and then with it" {
+  set_time_limit(120s)
+  tab = open_after([])
+  wait(200ms)
+  samples = ".findings article:nth-child(2) canvas"
+  expect tab.color_at(css("{samples}:nth-child(1)"), 55.0, 60.0).r > 130
+  expect 0 < tab.color_at(css("{samples}:nth-child(2)"), 55.0, 60.0).r < 80
 }
