@@ -179,6 +179,15 @@ test "with reduced motion, the reveal is immediate, for the window's picture too
   expect colors_of(tab, "Your pebble") == colors_of(tab, "Reference")
 }
 
+test "each table is lit by its own window" {
+  set_time_limit(120s)
+  tab = open_after([])
+  wait(500ms)
+  noon = tab.color_at(css(".stage:nth-child(1) .tabletop"), 80.0, 80.0)
+  skylight = tab.color_at(css(".stage:nth-child(2) .tabletop"), 80.0, 80.0)
+  expect noon.r > noon.b and skylight.r < skylight.b
+}
+
 test "the page survives a player who presses things at random" {
   set_time_limit(300s)
   open_after(whole_game[..10]).run_random_steps(30)

@@ -12,9 +12,6 @@ pub table Lineup | suspects: [Suspect; 3]        | next: Lineup {
 
 pub Lineup is Json
 
-// This many rounds are played before the strongest suspect is picked for a retrial.
-pub const retrial_position = 9
-
 // There are two mixed rounds, a control, a pair of trials for each suspect, another pair for
 // `retried`, and a last round in which the player's pebble wears all three suspects.
 pub fn rounds_for(seed: u32, lineup: Lineup, retried: Suspect) -> List<Round> {

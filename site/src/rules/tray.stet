@@ -1,7 +1,7 @@
 // The tray holds the results of one game, and is all that the page saves.
 import json { Json }
 import ./evidence { Finding }
-import ./plan { Lineup, retrial_position }
+import ./plan { Lineup }
 import ./rounds { Attempt, Round }
 
 pub const well_count = 12
@@ -24,9 +24,8 @@ pub fn Tray.next_round(self) -> Round? {
 
   if @is_full() { return none }
 
-  // Later results are left out, or the suspect could change halfway through its retrial.
-  earlier = @attempts[..min(@attempts.size, retrial_position)]
-  strongest = evidence.ranked(earlier, @lineup.suspects)[0].suspect
+  // Half a pair doesn't count, so the strongest suspect can't change during its retrial.
+  strongest = evidence.ranked(@attempts, @lineup.suspects)[0].suspect
   plan.rounds_for(@seed, @lineup, strongest)[@attempts.size]
 }
 

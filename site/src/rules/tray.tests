@@ -1,5 +1,5 @@
 import ./looks { Factor }
-import ./rounds { Kind, Suspect }
+import ./rounds { Suspect }
 
 // Plays a whole tray as someone who takes `weakness` for three steps of shine.
 fn played(seed: u32, lineup: Lineup, weakness: Suspect) -> Tray {
@@ -47,6 +47,15 @@ test "the halves of a pair are mirror images" (seed: u32, lineup: Lineup) {
     (a, b) = (attempts[i].round, attempts[j].round)
     expect (a.reference, a.yours, a.start) == (b.yours, b.reference, b.start)
   }
+}
+
+test "the retrial stays with its suspect, even when its first half goes the other way" {
+  var tray = Tray(7)
+  for attempt in played(7, :usual, :cloud).attempts[..9] { tray.record(attempt) }
+  first_half = tray.next_round() else panic("there's room")
+  tray.record(Attempt { round: first_half, answer: each(1, 20) })
+  expect first_half.kind == :trial(:cloud, :reference)
+  expect tray.next_round()?.kind == :trial(:cloud, :yours)
 }
 
 test "an answer that's sent twice is recorded once" (seed: u32) {

@@ -20,11 +20,13 @@ pub var has_been_turned = false
 var spin = Vec2.zero()
 var grip: Grip? = none
 
-// Rolls the pebbles' tops toward `angle`, by its length in radians.
-fn roll(angle: Vec2) {
-  turned = Quat.from_rotation_vector(vec3(-angle.y, angle.x, 0)).times(@pose)
-  @pose = turned.normalize() else panic("a rotation isn't zero")
+// Rolls a pebble's top toward `angle`, by its length in radians.
+fn rolled(from: Pose, angle: Vec2) -> Pose {
+  turned = Quat.from_rotation_vector(vec3(-angle.y, angle.x, 0)).times(from)
+  turned.normalize() else panic("a rotation isn't zero")
 }
+
+fn roll(angle: Vec2) { @pose = rolled(@pose, angle) }
 
 pub fn turn_by_hand(angle: Vec2) {
   @has_been_turned = true

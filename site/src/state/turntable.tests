@@ -13,6 +13,13 @@ fn open_twins() -> BrowserTab {
   tab
 }
 
+test "whatever is on top follows the drag, however the pebble is already turned" {
+  start = rolled(Quat.identity(), vec2(2, -1))
+  top = start.inverse().rotate(vec3(0, 0, 1))
+  angle = each(vec2(0.1, 0), vec2(0, 0.1))
+  expect (rolled(start, angle).rotate(top).xy() - angle).length() < 0.001
+}
+
 test "a drag turns both pebbles alike, and a pointer that has let go doesn't" {
   set_time_limit(120s)
   tab = open_twins()
