@@ -29,7 +29,7 @@ Your answers are saved in the browser until you start a new tray. Pick a pebble 
 | The matching step is always within reach. | The tumbler can always be set to the match, and has at least four steps on each side of it. A round never starts at the match, and going straight there allows an answer. | That the slider and the buttons reach every step. |
 | A trial changes only one of shape, color and lighting. | Its pebbles differ in the suspect's factor and in neither of the others, and the suspect is on the pebble that the round names. | That both pebbles share a pose, and the order of the rounds. |
 | Both pebbles are then shown alike. | An answer leaves them with the same shape, color and light, with yours at the step that you chose. Tumbling or putting a difference back doesn't change the answer. | The animation, and what's drawn when it ends. |
-| The tray is fair. | It takes an answer only to its next round, and that leaves earlier answers alone. A suspect isn't blamed if you missed alike on both pebbles, and is blamed, the right way round, if every pair of trials differs by three steps or more in the same direction. | Sorting the trials into pairs, the totals, the charts and the wording. |
+| The tray is fair. | It takes an answer only to its next round, and that leaves earlier answers alone. A suspect isn't blamed if you missed alike on both pebbles, and is blamed, the right way round, if every pair of trials differs by three steps or more in the same direction. | That no round comes twice, sorting the trials into pairs, the totals, the charts and the wording. |
 
 A proof says nothing about a call that panics. Saving, playing in two tabs, dragging, the keys and the layout are only tested.
 

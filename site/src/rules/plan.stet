@@ -23,7 +23,11 @@ pub fn rounds_for(seed: u32, lineup: Lineup, retried: Suspect) -> List<Round> {
   shape = trial_pair(edit rng, first)
   color = trial_pair(edit rng, second)
   light = trial_pair(edit rng, third)
-  retrial = trial_pair(edit rng, retried)
+
+  // The retrial starts from the other end of the range, so it can't repeat an earlier round. The
+  // tray relies on that to tell its rounds apart.
+  earlier = if retried == first { shape } else if retried == second { color } else { light }
+  retrial = trial_pair(edit rng, retried, used_start: earlier.0.start)
   disguised = first.put_on(second.put_on(third.put_on(plain_look)))
   finale = rounds.mixed(plain_look, disguised, any_target(edit rng), :rough)
 
@@ -58,9 +62,9 @@ fn mixed_round(edit rng: Rng, reference: Look, start: Start) -> Round {
 }
 
 // A pair shares its setting and its start, so that any pull that those have cancels out.
-fn trial_pair(edit rng: Rng, suspect: Suspect) -> (Round, Round) {
+fn trial_pair(edit rng: Rng, suspect: Suspect, used_start: Start? = none) -> (Round, Round) {
   setting = any_setting(edit rng)
-  start = pick(edit rng, Start.all)
+  start = pick(edit rng, Start.all.filter(end => used_start != end))
   wearers: (Side, Side) = if rng.chance(0.5) { (:yours, :reference) } else { (:reference, :yours) }
   first = rounds.trial(suspect, wearers.0, setting, any_target(edit rng), start)
   second = rounds.trial(suspect, wearers.1, setting, any_target(edit rng), start)

@@ -58,6 +58,18 @@ test "the retrial stays with its suspect, even when its first half goes the othe
   expect tray.next_round()?.kind == :trial(:cloud, :yours)
 }
 
+fn repeats_a_round(tray: Tray) -> Bool {
+  tray.attempts.any(one => tray.attempts.count(other => other.round == one.round) > 1)
+}
+
+test "no round comes twice" (seed: u32, lineup: Lineup) {
+  expect not repeats_a_round(played(seed, lineup, lineup.suspects[each(0..3)]))
+}
+
+test "a retrial that draws its suspect's first setting again is still a new round" {
+  expect not repeats_a_round(played(3951080416, :usual, :cloud))
+}
+
 test "an answer that's sent twice is recorded once" (seed: u32) {
   var tray = Tray(seed)
   for count in 1..=well_count {
