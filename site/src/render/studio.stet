@@ -49,6 +49,10 @@ export fn open() -> Studio {
 pub data Frame { pebble: Picture, tabletop: Picture }
 
 export fn photograph(edit studio: Studio, scene: Scene, size: Size) -> Frame {
+  // Every point of the pebble is shaded with its step's finish, whatever else is in the scene.
+  claim before Surface.shade(used) { identical(used, Surface(Finish.at(scene.step))) }
+  claim never uses Room.reflection except [Surface.shade]
+
   vertices = studio.posed(scene)
   (lighting, stone, finish) = (scene.room(), scene.mineral(), Surface(scene.finish()))
   pebble = raster.draw(vertices, studio.corners, size, point => {

@@ -1,7 +1,19 @@
+import ../rules/looks { Color }
 import ../rules/rounds { plain_look }
 
 fn pebble_in(edit studio: Studio, scene: Scene, size: Size) -> Picture {
   photograph(edit studio, scene, size).pebble
+}
+
+fn every_look() -> List<Look> {
+  var looks = List<Look>()
+  for shape in Shape.all {
+    for color in Color.all {
+      for light in Light.all { looks.push(Look { shape, color, light }) }
+    }
+  }
+
+  looks
 }
 
 fn brightest_green(picture: Picture) -> u8 {
@@ -21,10 +33,10 @@ test "in every look, neighboring steps give different pictures" (look: Look, ste
     != pebble_in(edit studio, still(look, neighbor), 40)
 }
 
-test "under every window, the highlight gets brighter with polish" {
+test "in every look, the highlight gets brighter with polish" {
+  set_time_limit(120s)
   var studio = open()
-  for light in Light.all {
-    look = Look { shape: :smooth, color: :black, light }
+  for look in every_look() {
     peaks = [1, 5, 9, 13, 17, 20].map(
       step => brightest_green(pebble_in(edit studio, still(look, step), 80))
     )
