@@ -38,8 +38,20 @@ fn Scene.mineral(self) -> Mineral {
   now + (mineral(@former.color) - now) * @lingering
 }
 
+spec fn has_shape_of(vertices: [Vertex], scene: Scene) -> Bool {
+  (now, former) = (mesh.carve(scene.look.shape), mesh.carve(scene.former.shape))
+  turn = Mat3.from_quat(scene.pose)
+  vertices.size == now.size and every i, vertex in vertices {
+    blend = now[i] + (former[i] - now[i]) * scene.lingering
+    identical(vertex.position, turn.apply(blend.position))
+      and identical(vertex.normal, turn.apply(blend.normal))
+  }
+}
+
 // This keeps what's slow to make and the same in every picture.
 pub unique type Studio { meshes: Map<Shape, List<Vertex>>, corners: List<Int>, grain: Grain }
+  // What's kept for a shape is that shape's own carving.
+  claim every shape, kept in @meshes { identical(kept, mesh.carve(shape)) }
 
 export fn open() -> Studio {
   Studio { meshes: Map(), corners: mesh.cell_corners(), grain: Grain() }
@@ -52,6 +64,11 @@ export fn photograph(edit studio: Studio, scene: Scene, size: Size) -> Frame {
   // Every point of the pebble is shaded with its step's finish, whatever else is in the scene.
   claim before Surface.shade(used) { identical(used, Surface(Finish.at(scene.step))) }
   claim never uses Room.reflection except [Surface.shade]
+
+  // What's drawn has the scene's own shape, and no color or light from outside the scene.
+  claim before raster.draw(vertices) { has_shape_of(vertices, scene) }
+  claim before mineral(color) { color == scene.look.color or color == scene.former.color }
+  claim before daylight(light) { light == scene.look.light or light == scene.former.light }
 
   vertices = studio.posed(scene)
   (lighting, stone, finish) = (scene.room(), scene.mineral(), Surface(scene.finish()))

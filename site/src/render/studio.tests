@@ -1,5 +1,5 @@
-import ../rules/looks { Color }
-import ../rules/rounds { plain_look }
+import ../rules/looks { Color, Factor }
+import ../rules/rounds { Suspect, plain_look }
 
 fn pebble_in(edit studio: Studio, scene: Scene, size: Size) -> Picture {
   photograph(edit studio, scene, size).pebble
@@ -42,6 +42,66 @@ test "in every look, the highlight gets brighter with polish" {
     )
     for i in 1..peaks.size { expect peaks[i] > peaks[i - 1] }
   }
+}
+
+// The share of the pebble's pixels in which the two differ by enough to see.
+fn percent_unlike(one: Picture, other: Picture) -> Int {
+  var covered = 0, unlike = 0
+  for pixel in 0..one.width * one.height {
+    if one.is_clear(pixel) { continue }
+    covered += 1
+    gap = [0, 1, 2].sum(i => (Int(one.bytes[4 * pixel + i]) - other.bytes[4 * pixel + i]).abs())
+    if gap >= 15 { unlike += 1 }
+  }
+
+  100 * unlike / covered
+}
+
+fn outline(picture: Picture) -> List<Bool> {
+  List.filled_by(picture.width * picture.height, pixel => picture.is_clear(pixel))
+}
+
+test "a change of any one factor shows plainly, and touches only what that factor should" {
+  set_time_limit(120s)
+  var studio = open()
+  all = every_look()
+  frames = all.map(look => photograph(edit studio, still(look, 10), 48))
+  for i, one in frames {
+    for j, other in frames[..i] {
+      [changed] = Factor.all.filter(factor => all[i].differs_in(all[j], factor)) else continue
+      expect percent_unlike(one.pebble, other.pebble) >= 25
+      expect (outline(one.pebble) != outline(other.pebble)) == (changed == :shape)
+      expect (one.tabletop == other.tabletop) == (changed == :color)
+    }
+  }
+}
+
+// `warmth` is red less blue, and `mottling` is the difference between neighboring pixels.
+data Impression { brightness: Int, warmth: Int, mottling: Int, highlight: Int }
+
+fn impression_of(edit studio: Studio, look: Look) -> Impression {
+  picture = pebble_in(edit studio, still(look, 10), 100)
+  bytes = picture.bytes
+  middle = List.filled_by(40 * 40, i => 4 * (100 * (30 + i / 40) + 30 + i % 40))
+  Impression {
+    brightness: middle.sum(at => Int(bytes[at + 1])) / middle.size,
+    warmth: middle.sum(at => Int(bytes[at]) - bytes[at + 2]) / middle.size,
+    mottling: middle.sum(at => (Int(bytes[at]) - bytes[at + 4]).abs()) / middle.size,
+    highlight: brightest_green(picture),
+  }
+}
+
+test "each suspect of color or light looks like its name" {
+  var studio = open()
+  plain = impression_of(edit studio, plain_look)
+  dark = impression_of(edit studio, Suspect.darkness.put_on(plain_look))
+  expect dark.brightness < plain.brightness - 60
+  speckled = impression_of(edit studio, Suspect.speckles.put_on(plain_look))
+  expect speckled.mottling > plain.mottling + 10
+  cloudy = impression_of(edit studio, Suspect.cloud.put_on(plain_look))
+  expect cloudy.highlight < plain.highlight - 20
+  sunset = impression_of(edit studio, Suspect.sunset.put_on(plain_look))
+  expect sunset.warmth > plain.warmth + 25
 }
 
 test "a pebble has no pinholes, and doesn't touch the picture's edge" {
