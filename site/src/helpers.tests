@@ -1,6 +1,7 @@
 import json
 import test_tabs { BrowserTab, TestColor, css, open_blank_tab, wait }
-import ./rules/rounds { Attempt }
+import ./render/picture { Picture }
+import ./rules/rounds { Attempt, Round }
 import ./rules/tray { Tray }
 
 pub const tumbler = "Time in the tumbler"
@@ -13,12 +14,16 @@ pub const tumbler = "Time in the tumbler"
 //     4  bumps on yours, 7             10  retrial on the reference, 7
 //     5  darkness on yours, 12         11  retrial on yours, 11
 //     6  cloud on the reference, 16    12  mixed, 7
-pub fn open_after(answers: [Int]) -> BrowserTab {
-  var saved = Tray(7)
-  for answer in answers {
-    saved.record(Attempt { round: saved.next_round() else panic("too many answers"), answer })
-  }
+pub fn open_after(answers: [Int]) -> BrowserTab { open_tray(answered(Tray(7), answers)) }
 
+pub fn answered(take tray: Tray, answers: [Int]) -> Tray {
+  for answer in answers { tray.record(Attempt { round: next_round_of(tray), answer }) }
+  tray
+}
+
+pub fn next_round_of(tray: Tray) -> Round { tray.next_round() else panic("the tray is full") }
+
+pub fn open_tray(saved: Tray) -> BrowserTab {
   tab = open_blank_tab()
   tab.store(:local, "tray", json.encode(saved))
   tab.set_frame_rate(4)
@@ -43,3 +48,21 @@ pub fn colors_of(tab: BrowserTab, name: Str) -> List<TestColor> {
 }
 
 pub fn let_pebbles_settle() { wait(5s) }
+
+// Whether a canvas has this picture's colors, at nine points around its middle.
+pub fn shows_picture(tab: BrowserTab, selector: Str, picture: Picture) -> Bool {
+  box = tab.bounding_box(css(selector))
+  for i in 0..9 {
+    (x, y) = (picture.width * (3 + i % 3) / 8, picture.height * (5 + 2 * (i / 3)) / 16)
+    seen = tab.color_at(
+      css(selector),
+      (F64(x) + 0.5) * box.width / F64(picture.width),
+      (F64(y) + 0.5) * box.height / F64(picture.height),
+    )
+
+    at = 4 * (y * picture.width + x)
+    if [seen.r, seen.g, seen.b] != picture.bytes[at..at + 3].map(byte => Int(byte)) { return false }
+  }
+
+  true
+}

@@ -1,5 +1,6 @@
 import test_tabs { css, wait }
-import ../helpers { open_after, whole_game }
+import ../helpers { open_after, open_tray, shows_picture, whole_game }
+import ../render/studio
 
 with test_tabs
 
@@ -42,4 +43,24 @@ test "a card shows a pebble without its suspect, and then with it" {
   samples = ".findings article:nth-child(2) canvas"
   expect tab.color_at(css("{samples}:nth-child(1)"), 55.0, 60.0).r > 130
   expect 0 < tab.color_at(css("{samples}:nth-child(2)"), 55.0, 60.0).r < 80
+}
+
+test "a card's two pebbles are both at the step that it names, and differ only in its suspect" {
+  set_time_limit(120s)
+  tab = open_tray(Tray(7, lineup: :unusual))
+  wait(200ms)
+  expect tab.count(css(".findings figcaption", text: "Both are at step 11")) == 3
+  var opened = studio.open()
+  for (card, place, look) in [
+    (1, 1, Look { shape: :smooth, color: :green, light: :noon }),
+    (1, 2, Look { shape: :faceted, color: :green, light: :noon }),
+    (2, 1, Look { shape: :smooth, color: :cream, light: :noon }),
+    (2, 2, Look { shape: :smooth, color: :speckled, light: :noon }),
+    (3, 1, Look { shape: :smooth, color: :green, light: :noon }),
+    (3, 2, Look { shape: :smooth, color: :green, light: :sunset }),
+  ] {
+    canvas = ".findings article:nth-child({card}) canvas:nth-child({place})"
+    frame = studio.photograph(edit opened, studio.still(look, 11), 280)
+    expect shows_picture(tab, canvas, frame.pebble)
+  }
 }

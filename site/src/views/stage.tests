@@ -1,0 +1,57 @@
+import test_tabs { BrowserTab, wait }
+import ../helpers {
+  answer, answered, colors_of, next_round_of, open_after, open_tray, shows_picture, tumbler,
+  whole_game,
+}
+import ../rules/looks { Look }
+import ../rules/plan { Lineup }
+import ../rules/polish { Step }
+import ../rules/tray { Tray }
+
+with test_tabs
+
+const reference = ".stage:nth-child(1)"
+const yours = ".stage:nth-child(2)"
+
+fn is_drawn(tab: BrowserTab, edit opened: Studio, stage: Str, look: Look, step: Step) -> Bool {
+  frame = studio.photograph(edit opened, studio.still(look, step), full_size)
+  shows_picture(tab, "{stage} .pebble", frame.pebble)
+    and shows_picture(tab, "{stage} .window", studio.photograph_window(look.light, 128))
+}
+
+test "in every round, each stage draws its own pebble, before the answer and after it" {
+  set_time_limit(300s)
+  var tray = Tray(7, lineup: each(Lineup.usual, :unusual)), opened = studio.open()
+  tab = open_tray(tray)
+
+  // This keeps the pebbles in the pose of a still.
+  tab.set_reduced_motion(true)
+  tab.reload()
+  for step in whole_game {
+    round = next_round_of(tray)
+    wait(600ms)
+    expect is_drawn(tab, edit opened, reference, round.reference, round.target)
+    expect is_drawn(tab, edit opened, yours, round.yours, round.start.step)
+
+    answer(tab, step)
+    wait(600ms)
+    expect is_drawn(tab, edit opened, reference, round.reference, round.target)
+    expect is_drawn(tab, edit opened, yours, round.reference, step)
+
+    tab.press("enter")
+    tray = answered(tray, [step])
+  }
+}
+
+test "nothing of one round's looks lingers into the next" {
+  set_time_limit(120s)
+  tab = open_after([16])
+  answer(tab, 11)
+  tab.click("On to round 3")
+
+  // This is the control, at its matching step. The key stops the opening spin.
+  tab.type(tumbler, "10")
+  tab.press("d")
+  wait(600ms)
+  expect colors_of(tab, "Your pebble") == colors_of(tab, "Reference")
+}
