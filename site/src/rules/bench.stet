@@ -15,8 +15,9 @@ pub type Bench {
   claim if @answer is none { @yours.look == @round.yours }
 
 pub fn Bench.new(round: Round) -> Bench {
-  // A round never starts out solved.
+  // A round never starts out solved, or with its answer showing.
   claim result.yours.step != round.target
+  claim result.round == round and result.disclosed_target() is none
 
   Bench { round, yours: Pebble { look: round.yours, step: round.start.step } }
 }
@@ -31,6 +32,14 @@ pub fn Bench.revealing(attempt: Attempt) -> Bench {
 }
 
 pub fn Bench.reference(self) -> Pebble { Pebble { look: @round.reference, step: @round.target } }
+
+// The reference's step, once the player may be told it.
+pub fn Bench.disclosed_target(self) -> Step? {
+  claim (result is none) == (@answer is none)
+  claim if result is some(step) { step == @reference().step and not @can_answer() }
+
+  if @answer is none { none } else { @round.target }
+}
 
 pub fn Bench.attempt(self) -> Attempt? { Attempt { round: @round, answer: try @answer } }
 

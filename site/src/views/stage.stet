@@ -5,6 +5,7 @@ import worker
 import ../render/studio { Scene, Studio }
 import ../rules/bench { Pebble }
 import ../rules/morph { Morph }
+import ../rules/polish { Step }
 import ../rules/rounds { Round }
 import ../state/frames
 import ../state/turntable
@@ -24,7 +25,7 @@ fn next_draft_size(size: Size, took: Duration) -> Size {
   (size + change).clamp(smallest_draft, full_size)
 }
 
-pub view Stage(name: Str, round: Round, pebble: Pebble, shows_step: Bool) {
+pub view Stage(name: Str, round: Round, pebble: Pebble, labeled_step: Step?) {
   var tabletop: HTMLCanvasElement? = none
   var has_failed = false
   var change = Morph(pebble.look)
@@ -98,7 +99,7 @@ pub view Stage(name: Str, round: Round, pebble: Pebble, shows_step: Bool) {
     <figcaption>
       <strong>{name}</strong>
       <span class="step">
-        if shows_step { "Step {pebble.step}" } else { "Step ?" }
+        if labeled_step is some(step) { "Step {step}" } else { "Step ?" }
       </span>
       <span class="look">{pebble.look.description()}</span>
       <WindowPicture light={pebble.look.light}/>

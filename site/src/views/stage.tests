@@ -5,7 +5,6 @@ import ../helpers {
 }
 import ../rules/looks { Look }
 import ../rules/plan { Lineup }
-import ../rules/polish { Step }
 import ../rules/tray { Tray }
 
 with test_tabs

@@ -44,7 +44,7 @@ view Scale(shown: Bench) {
       <span
         class.current={step == shown.yours.step}
         class.answer={shown.answer == step}
-        class.target={shown.answer is not none and step == shown.round.target}
+        class.target={shown.disclosed_target() == step}
       >
         "{step}"
       </span>

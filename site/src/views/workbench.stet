@@ -21,19 +21,22 @@ pub view Workbench(shown: Bench) {
     Window.scroll_into_view("brief")
   }
 
-  is_revealed = shown.answer is not none
-
   <section class="workbench" aria-label="The bench">
     <Brief shown={shown}/>
-    if is_revealed { <Disguises shown={shown}/> }
+    if shown.answer is not none { <Disguises shown={shown}/> }
     <div class="stages">
       <Stage
         name="Reference"
         round={shown.round}
         pebble={shown.reference()}
-        shows_step={is_revealed}
+        labeled_step={shown.disclosed_target()}
       />
-      <Stage name="Your pebble" round={shown.round} pebble={shown.yours} shows_step={true}/>
+      <Stage
+        name="Your pebble"
+        round={shown.round}
+        pebble={shown.yours}
+        labeled_step={shown.yours.step}
+      />
       if not turntable.has_been_turned {
         <p class="drag-hint"><Icon name={icons.rotate_3d}/>"Drag a pebble to turn both"</p>
       }

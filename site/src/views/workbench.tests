@@ -1,0 +1,71 @@
+import test_tabs { BrowserTab, css }
+import ../helpers { answer, answered, next_round_of, open_tray, tumbler, whole_game }
+import ../rules/plan { Lineup }
+import ../rules/rounds { Round }
+import ../rules/tray { Tray }
+
+with test_tabs
+
+test "in every round, the reference's step shows after the answer and not before" {
+  var saved = Tray(7, lineup: each(Lineup.usual, :unusual))
+  tab = open_tray(saved)
+  for step in whole_game {
+    target = next_round_of(saved).target
+    expect tab.texts(css(".step"))[0] == "Step ?" and tab.count(css(".scale .target")) == 0
+    answer(tab, step)
+    expect tab.texts(css(".step")) == ["Step {target}", "Step {step}"]
+    expect tab.texts(css(".scale .target")) == ["{target}"]
+    tab.press("enter")
+    saved = answered(saved, [step])
+  }
+}
+
+// These are the rounds of a player who never misses.
+fn flawless_rounds(seed: u32, lineup: Lineup) -> List<Round> {
+  plan.rounds_for(seed, lineup, lineup.suspects[0])
+}
+
+// Finds a seed whose round at `position` is seed 7's with another matching step, and which has had
+// the same kinds of round before it.
+fn twin_seed(lineup: Lineup, position: Int) -> u32 {
+  ours = flawless_rounds(7, lineup)
+  for seed in 0..1_000_000 {
+    theirs = flawless_rounds(u32(seed), lineup)
+    (one, other) = (ours[position], theirs[position])
+    if (one.reference, one.yours, one.start) == (other.reference, other.yours, other.start)
+        and ours[..position + 1].map(it => it.kind) == theirs[..position + 1].map(it => it.kind)
+        and one.target != other.target {
+      return u32(seed)
+    }
+  }
+
+  panic("there's no twin")
+}
+
+// All of the page's words and controls. The scale may only mark the step that the tumbler is at.
+fn appearance(tab: BrowserTab) -> Text {
+  spoken_step = tab.attribute(tumbler, "aria-valuetext") else ""
+  expect tab.texts(css(".scale [class]:not([class=''])")) == [tab.value(tumbler)]
+  "{tab.title()}\n{tab.screen()}\n{spoken_step}"
+}
+
+// How a round looks as it opens, and then with the tumbler at each step.
+fn appearances(seed: u32, lineup: Lineup, position: Int) -> List<Text> {
+  answers = flawless_rounds(seed, lineup)[..position].map(round => Int(round.target))
+  tab = open_tray(answered(Tray(seed, lineup: lineup), answers))
+  var seen: List<Text> = [appearance(tab)]
+  for step in 1..=20 {
+    tab.type(tumbler, "{step}")
+    seen.push(appearance(tab))
+  }
+
+  tab.close()
+  seen
+}
+
+test "until the answer, no word or mark on the page depends on the matching step" {
+  set_time_limit(120s)
+  (lineup, position) = (each(Lineup.usual, :unusual), each(0..well_count))
+  expect appearances(7, lineup, position)
+    == appearances(twin_seed(lineup, position), lineup, position)
+}
