@@ -1,5 +1,8 @@
+import shading { cos, sin }
 import test_tabs { BrowserTab, css, wait }
-import ../helpers { answer, colors_of, let_pebbles_settle, open_after }
+import ../helpers { answer, colors_of, let_pebbles_settle, open_after, shows_picture, tumbler }
+import ../render/studio { Scene }
+import ../rules/looks { Look }
 
 with test_tabs
 
@@ -74,4 +77,54 @@ test "the keys turn the pebbles" {
   tab.press("d")
   wait(1s)
   expect colors_of(tab, "Reference") != before
+}
+
+// Opens a trial of cloudy light, with your pebble at step 14 and neither of them turned.
+fn open_still_trial() -> BrowserTab {
+  tab = open_after([16, 11, 10, 7, 12])
+  tab.set_reduced_motion(true)
+  tab.reload()
+  tab.type(tumbler, "14")
+  tab
+}
+
+// Whether both of that trial's pebbles are drawn with their tops rolled by `angle`, whose x is to
+// the right and whose y is down the screen.
+fn are_rolled(tab: BrowserTab, angle: Vec2) -> Bool {
+  aside = angle.normalize_or_zero() * sin(angle.length())
+  top = vec3(aside.x, aside.y, cos(angle.length()))
+  turn = Quat.rotation_between(vec3(0, 0, 1), top) else panic("neither is zero")
+  var opened = studio.open()
+  for (name, look, step) in [
+    ("Reference", Look { shape: :bumpy, color: :red, light: :overcast }, 16),
+    ("Your pebble", Look { shape: :bumpy, color: :red, light: :noon }, 14),
+  ] {
+    frame = studio.photograph(edit opened, Scene { ..studio.still(look, step), pose: turn }, 880)
+    if not shows_picture(tab, "canvas[aria-label='{name}']", frame.pebble) { return false }
+  }
+
+  true
+}
+
+test "W, A, S and D turn both pebbles up, left, down and right" {
+  set_time_limit(120s)
+  (key, angle) =
+    each(("w", vec2(0, -0.12)), ("a", vec2(-0.12, 0)), ("s", vec2(0, 0.12)), ("d", vec2(0.12, 0)))
+
+  tab = open_still_trial()
+  tab.press(key)
+  wait(600ms)
+  expect are_rolled(tab, angle)
+}
+
+test "a drag on either pebble rolls both the way that the pointer went" {
+  set_time_limit(120s)
+  tab = open_still_trial()
+  stage = css(".stage:nth-child({each(1, 2)}) .scene")
+  tab.point_at(stage, 200.0, 150.0)
+  tab.pointer_down()
+  tab.point_at(stage, 260.0, 130.0)
+  tab.pointer_up()
+  wait(600ms)
+  expect are_rolled(tab, vec2(60, -20) * F32(3.0 / tab.bounding_box(stage).height))
 }
