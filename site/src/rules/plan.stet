@@ -15,6 +15,12 @@ pub Lineup is Json
 // There are two mixed rounds, a control, a pair of trials for each suspect, another pair for
 // `retried`, and a last round in which the player's pebble wears all three suspects.
 pub fn rounds_for(seed: u32, lineup: Lineup, retried: Suspect) -> List<Round> {
+  claim result.size == 12
+  claim every i in [0, 1, 11] { result[i].kind == :mixed }
+  claim result[2].kind == :control
+  claim every i in 0..3 { are_a_pair(result[3 + i], result[6 + i], lineup.suspects[i]) }
+  claim are_a_pair(result[9], result[10], retried)
+
   var rng = random.new(seed)
   [first, second, third] = lineup.suspects
   opening = mixed_round(edit rng, opening_look, :rough)
@@ -48,6 +54,26 @@ pub fn rounds_for(seed: u32, lineup: Lineup, retried: Suspect) -> List<Round> {
   ]
 }
 
+// Whether the round can come at this position. That depends on which suspect is retried, and a tray
+// decides that afresh after each answer.
+pub spec fn has_round(seed: u32, lineup: Lineup, position: Int, round: Round) -> Bool {
+  opaque
+  any retried: Suspect { rounds_for(seed, lineup, retried).get(position) == round }
+}
+
+pub proof fn no_round_comes_twice(seed: u32, lineup: Lineup, one: Int, other: Int, round: Round) {
+  claim if has_round(seed, lineup, one, round) and has_round(seed, lineup, other, round) {
+    one == other
+  }
+}
+
+// The two try the suspect once on each pebble, with the same looks and from the same start.
+spec fn are_a_pair(one: Round, other: Round, suspect: Suspect) -> Bool {
+  (one.reference, one.yours, one.start) == (other.yours, other.reference, other.start)
+    and (one.kind == :trial(suspect, :yours) or other.kind == :trial(suspect, :yours))
+    and (one.kind == :trial(suspect, :reference) or other.kind == :trial(suspect, :reference))
+}
+
 // The first reference shows the window plainly, which teaches the player what to look for.
 const opening_look = Look { shape: :smooth, color: :red, light: :noon }
 
@@ -63,6 +89,8 @@ fn mixed_round(edit rng: Rng, reference: Look, start: Start) -> Round {
 
 // A pair shares its setting and its start, so that any pull that those have cancels out.
 fn trial_pair(edit rng: Rng, suspect: Suspect, used_start: Start? = none) -> (Round, Round) {
+  claim are_a_pair(result.0, result.1, suspect) and used_start != result.0.start
+
   setting = any_setting(edit rng)
   start = pick(edit rng, Start.all.filter(end => used_start != end))
   wearers: (Side, Side) = if rng.chance(0.5) { (:yours, :reference) } else { (:reference, :yours) }

@@ -15,25 +15,54 @@ pub type Tray {
 
 pub Tray is Json
 
-pub fn Tray.new(seed: u32, lineup: Lineup = :usual) -> Tray { Tray { seed, lineup, attempts: [] } }
+pub fn Tray.new(seed: u32, lineup: Lineup = :usual) -> Tray {
+  claim result.attempts.is_empty() and result.follows_plan()
+
+  Tray { seed, lineup, attempts: [] }
+}
+
+// This isn't one of the type's claims, or a change to the plan would make saved trays unreadable.
+pub spec fn Tray.follows_plan(self) -> Bool {
+  every position, attempt in @attempts { plan.has_round(@seed, @lineup, position, attempt.round) }
+}
 
 pub fn Tray.is_full(self) -> Bool { @attempts.size == well_count }
 
 pub fn Tray.next_round(self) -> Round? {
   claim (result is none) == @is_full()
+  claim if result is some(round) { plan.has_round(@seed, @lineup, @attempts.size, round) }
+
+  // No round comes twice.
+  claim if @follows_plan() {
+    every attempt in @attempts { result != attempt.round }
+  }
 
   if @is_full() { return none }
 
   // Half a pair doesn't count, so the strongest suspect can't change during its retrial.
   strongest = evidence.ranked(@attempts, @lineup.suspects)[0].suspect
-  plan.rounds_for(@seed, @lineup, strongest)[@attempts.size]
+  round = plan.rounds_for(@seed, @lineup, strongest)[@attempts.size]
+  prove plan.has_round(@seed, @lineup, @attempts.size, round)
+  prove every earlier in 0..@attempts.size {
+    not plan.has_round(@seed, @lineup, earlier, round)
+  } by {
+    plan.no_round_comes_twice(@seed, @lineup, earlier, @attempts.size, round)
+  }
+
+  round
 }
 
 // An attempt at any round but the next is ignored. It may come from another tab that's behind.
 pub fn Tray.record(edit self, attempt: Attempt) {
   claim @attempts == old @attempts or @attempts == old @attempts + [attempt]
   claim (@attempts.size > old @attempts.size) == (old @next_round() == attempt.round)
+  claim @seed == old @seed and @lineup == old @lineup
+  claim if old @follows_plan() { @follows_plan() }
 
+  // An answer that's sent twice is recorded once.
+  claim @next_round() != attempt.round
+
+  proof plan.no_round_comes_twice(@seed, @lineup, @attempts.size, @attempts.size + 1, attempt.round)
   if @next_round() == attempt.round { @attempts.push(attempt) }
 }
 
