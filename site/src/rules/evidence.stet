@@ -13,12 +13,27 @@ pub type Verdict = untested | no_clear_effect | looked_shinier | looked_duller
 pub data Finding { key suspect: Suspect, trials: Size, pull: Int }
 
 pub fn misses(attempts: [Attempt], suspect: Suspect, wearer: Side) -> List<Miss> {
+  spec trials = attempts.filter(it => it.round.kind == :trial(suspect, wearer))
+  claim result.size == trials.size and result.sum() == trials.sum(it => it.answer - it.round.target)
+
   attempts
     .filter(attempt => attempt.round.kind == :trial(suspect, wearer))
     .map(attempt => attempt.miss())
 }
 
 fn pairs_for(attempts: [Attempt], suspect: Suspect) -> List<Pair> {
+  claim every pair in result {
+    if pair.on_reference - pair.on_yours >= 3 {
+      went_further(attempts, suspect, :reference, :yours)
+    }
+  }
+
+  claim every pair in result {
+    if pair.on_yours - pair.on_reference >= 3 {
+      went_further(attempts, suspect, :yours, :reference)
+    }
+  }
+
   yours = misses(attempts, suspect, :yours)
   reference = misses(attempts, suspect, :reference)
   List.filled_by(min(yours.size, reference.size), i => Pair {
@@ -42,13 +57,13 @@ fn weigh(suspect: Suspect, pairs: [Pair]) -> Finding {
     result.verdict() == :looked_duller
   }
 
-  // A verdict never goes against all of its evidence.
+  // A verdict always has a pair behind it that differs by three steps.
   claim if result.verdict() == :looked_shinier {
-    any pair in pairs { pair.on_yours < pair.on_reference }
+    any pair in pairs { pair.on_reference - pair.on_yours >= 3 }
   }
 
   claim if result.verdict() == :looked_duller {
-    any pair in pairs { pair.on_yours > pair.on_reference }
+    any pair in pairs { pair.on_reference - pair.on_yours <= -3 }
   }
 
   Finding {
@@ -59,7 +74,91 @@ fn weigh(suspect: Suspect, pairs: [Pair]) -> Finding {
 }
 
 pub fn finding(attempts: [Attempt], suspect: Suspect) -> Finding {
-  weigh(suspect, pairs_for(attempts, suspect))
+  claim result.suspect == suspect
+  claim result.waits_for_both_pebbles(attempts)
+  claim result.follows_average(attempts)
+  claim result.is_borne_out(attempts)
+
+  pairs = pairs_for(attempts, suspect)
+  proof pairing_keeps_sums(
+    pairs,
+    misses(attempts, suspect, :yours),
+    misses(attempts, suspect, :reference),
+  )
+  weigh(suspect, pairs)
+}
+
+proof fn pairing_keeps_sums(pairs: [Pair], yours: [Miss], reference: [Miss]) {
+  require pairs.size <= yours.size, pairs.size <= reference.size
+  require every i, pair in pairs {
+    pair.on_yours == yours[i] and pair.on_reference == reference[i]
+  }
+
+  claim pairs.sum(pair => pair.on_reference - pair.on_yours)
+    == reference[..pairs.size].sum() - yours[..pairs.size].sum()
+
+  if pairs.size > 0 {
+    pairing_keeps_sums(pairs[..pairs.size - 1], yours, reference)
+  }
+}
+
+pub proof fn finding_ignores_half_a_pair(
+  earlier: [Attempt],
+  later: [Attempt],
+  half: Attempt,
+  suspect: Suspect,
+) {
+  require later == earlier + [half]
+  require misses(earlier, suspect, :yours).size == misses(earlier, suspect, :reference).size
+  claim finding(later, suspect) == finding(earlier, suspect)
+
+  prove misses(later, suspect, :yours)[..misses(earlier, suspect, :yours).size]
+    == misses(earlier, suspect, :yours)
+  prove misses(later, suspect, :reference)[..misses(earlier, suspect, :yours).size]
+    == misses(earlier, suspect, :reference)
+  prove pairs_for(later, suspect).size == pairs_for(earlier, suspect).size
+  prove pairs_for(later, suspect) == pairs_for(earlier, suspect)
+}
+
+// The next three say what makes a verdict fair, from the answers alone and with no use of pairs.
+pub spec fn Finding.waits_for_both_pebbles(self, attempts: [Attempt]) -> Bool {
+  is_tried_on_yours = any it in attempts { it.round.kind == :trial(@suspect, :yours) }
+  is_tried_on_reference = any it in attempts { it.round.kind == :trial(@suspect, :reference) }
+  (@verdict() != :untested) == (is_tried_on_yours and is_tried_on_reference)
+}
+
+// With as many trials on each pebble, a suspect is blamed just if its average pull is 1.5 steps.
+pub spec fn Finding.follows_average(self, attempts: [Attempt]) -> Bool {
+  yours = attempts.filter(it => it.round.kind == :trial(@suspect, :yours))
+  reference = attempts.filter(it => it.round.kind == :trial(@suspect, :reference))
+  trials = yours.size + reference.size
+  pull =
+    reference.sum(it => it.answer - it.round.target) - yours.sum(it => it.answer - it.round.target)
+  if yours.size == reference.size and trials > 0 {
+    @trials == trials
+      and @pull == pull
+      and (@verdict() == :looked_shinier) == (2 * pull >= 3 * trials)
+      and (@verdict() == :looked_duller) == (2 * pull <= -3 * trials)
+  }
+}
+
+// A player who is told that they were fooled can always find two of their answers that show it.
+pub spec fn Finding.is_borne_out(self, attempts: [Attempt]) -> Bool {
+  match @verdict() {
+    :looked_shinier => went_further(attempts, @suspect, :reference, :yours)
+    :looked_duller => went_further(attempts, @suspect, :yours, :reference)
+    else => not @has_fooled()
+  }
+}
+
+spec fn went_further(attempts: [Attempt], suspect: Suspect, on: Side, than_on: Side) -> Bool {
+  any far in attempts {
+    any near in attempts {
+      far.round.kind == :trial(suspect, on)
+        and near.round.kind == :trial(suspect, than_on)
+        and far.answer - far.round.target >= near.answer - near.round.target + 3
+    }
+  }
 }
 
 // Anyone slips by a step, so a suspect has to be worth a step and a half in each trial.

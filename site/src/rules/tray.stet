@@ -2,7 +2,7 @@
 import json { Json }
 import ./evidence { Finding }
 import ./plan { Lineup }
-import ./rounds { Attempt, Round }
+import ./rounds { Attempt, Round, Side, Suspect }
 
 pub const well_count = 12
 
@@ -67,7 +67,44 @@ pub fn Tray.record(edit self, attempt: Attempt) {
 }
 
 pub fn Tray.findings(self) -> List<Finding> {
+  claim result.map(found => found.suspect) == @lineup.suspects
+  claim every found in result {
+    found.waits_for_both_pebbles(@attempts)
+      and found.follows_average(@attempts)
+      and found.is_borne_out(@attempts)
+  }
+
   @lineup.suspects.map(suspect => evidence.finding(@attempts, suspect))
+}
+
+// A finding depends on its suspect's trials alone, whatever the tray's other rounds and answers.
+pub proof fn other_rounds_have_no_say(one: Tray, other: Tray, card: Int) {
+  require one.lineup == other.lineup, 0 <= card < 3
+
+  spec suspect = one.lineup.suspects[card]
+
+  require one.trials_of(suspect, :yours) == other.trials_of(suspect, :yours)
+  require one.trials_of(suspect, :reference) == other.trials_of(suspect, :reference)
+
+  claim one.findings()[card] == other.findings()[card]
+}
+
+// A trial has no effect on its suspect's finding until the other half of its pair is answered.
+pub proof fn half_a_pair_has_no_say(earlier: Tray, later: Tray, half: Attempt, card: Int) {
+  require earlier.lineup == later.lineup, 0 <= card < 3
+
+  spec suspect = earlier.lineup.suspects[card]
+
+  require earlier.trials_of(suspect, :yours).size == earlier.trials_of(suspect, :reference).size
+  require later.attempts == earlier.attempts + [half]
+
+  claim later.findings()[card] == earlier.findings()[card]
+
+  evidence.finding_ignores_half_a_pair(earlier.attempts, later.attempts, half, suspect)
+}
+
+spec fn Tray.trials_of(self, suspect: Suspect, wearer: Side) -> [Attempt] {
+  @attempts.filter(attempt => attempt.round.kind == :trial(suspect, wearer))
 }
 
 pub fn Tray.exact_matches(self) -> Int { @attempts.count(attempt => attempt.miss() == 0) }

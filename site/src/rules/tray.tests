@@ -1,5 +1,6 @@
+import ./evidence { Verdict }
 import ./looks { Factor }
-import ./rounds { Suspect }
+import ./polish { Step }
 
 // Plays a whole tray as someone who takes `weakness` for three steps of shine.
 fn played(seed: u32, lineup: Lineup, weakness: Suspect) -> Tray {
@@ -28,6 +29,52 @@ test "a tray finds a player's one weakness, and tries it again" (seed: u32, line
       expect (found.verdict(), found.trials) == (:no_clear_effect, 2)
     }
   }
+}
+
+// The model knows each pair by its place in the tray, and doesn't sort rounds by their suspect.
+test "any answers get the retrial, verdicts and totals that a plain tally gives" (
+  seed: u32,
+  lineup: Lineup,
+  answers: [Step; 12],
+) {
+  var tray = Tray(seed, lineup: lineup), pulls = List<Int>(), misses = List<Int>()
+  for answer in answers {
+    round = tray.next_round() else panic("there's room")
+    tray.record(Attempt { round, answer })
+    miss = answer - round.target
+    misses.push(miss)
+    pulls.push(if round.kind is :trial(_, :yours) { -miss } else { miss })
+  }
+
+  first_pulls = [pulls[3] + pulls[6], pulls[4] + pulls[7], pulls[5] + pulls[8]]
+  var strongest = 0
+  for card, pull in first_pulls {
+    if pull.abs() > first_pulls[strongest].abs() { strongest = card }
+  }
+
+  for card, found in tray.findings() {
+    (trials, pull) = if card == strongest {
+      (4, first_pulls[card] + pulls[9] + pulls[10])
+    } else {
+      (2, first_pulls[card])
+    }
+
+    average = F64(pull) / F64(trials)
+    verdict: Verdict = if average >= 1.5 {
+      :looked_shinier
+    } else if average <= -1.5 {
+      :looked_duller
+    } else {
+      :no_clear_effect
+    }
+
+    expect (found.trials, found.strength(), found.verdict()) == (trials, average.abs(), verdict)
+  }
+
+  expect tray.exact_matches() == misses.count(miss => miss == 0)
+  expect tray.overpolished() == misses.count(miss => miss > 0)
+  expect tray.stopped_early() == misses.count(miss => miss < 0)
+  expect tray.average_miss() == F64(misses.sum(miss => miss.abs())) / 12.0
 }
 
 test "rounds change three things, then none, then one at a time, then three" (
