@@ -46,7 +46,7 @@ pub fn Bench.attempt(self) -> Attempt? { Attempt { round: @round, answer: try @a
 // The tumbler goes on working after an answer, so that the player can find what they missed.
 pub fn Bench.tumble_to(edit self, wanted: Int) {
   claim if first_step <= wanted <= last_step { @yours.step == wanted }
-  claim @answer == old @answer and @round == old @round
+  claim @answer == old @answer and @round == old @round and @yours.look == old @yours.look
 
   step = polish.nearest_step(wanted)
   if step != @yours.step { @has_tumbled = true }
@@ -76,11 +76,24 @@ pub fn Bench.is_wearing(self, factor: Factor) -> Bool {
 
 // After an answer, this puts one of the round's differences back, or takes it away again.
 pub fn Bench.toggle(edit self, factor: Factor) {
-  claim @yours.step == old @yours.step and @answer == old @answer
+  claim @yours.step == old @yours.step and @answer == old @answer and @round == old @round
+  claim every other: Factor {
+    other == factor or not @yours.look.differs_in(old @yours.look, other)
+  }
 
   if @answer is none { return }
   source = if @is_wearing(factor) { @round.reference } else { @round.yours }
   @yours.look = @yours.look.borrowing(factor, source)
+}
+
+// While a trial is being played, the two pebbles on the bench differ in just its suspect's factor.
+pub proof fn trial_shows_one_difference(bench: Bench) {
+  claim if bench.answer is none and bench.round.kind is :trial(suspect, _) {
+    (reference, yours) = (bench.reference().look, bench.yours.look)
+    (reference.shape != yours.shape) == (suspect is :bumps | :facets)
+      and (reference.color != yours.color) == (suspect is :darkness | :speckles)
+      and (reference.light != yours.light) == (suspect is :cloud | :sunset)
+  }
 }
 
 spec fn tumbled(bench: Bench, wanted: Step) -> Bench {
