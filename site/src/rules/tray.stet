@@ -42,6 +42,8 @@ pub fn Tray.next_round(self) -> Round? {
   // Half a pair doesn't count, so the strongest suspect can't change during its retrial.
   strongest = evidence.ranked(@attempts, @lineup.suspects)[0].suspect
   round = plan.rounds_for(@seed, @lineup, strongest)[@attempts.size]
+
+  // The plan has this round here, and so not at any position that has been played.
   prove plan.has_round(@seed, @lineup, @attempts.size, round)
   prove every earlier in 0..@attempts.size {
     not plan.has_round(@seed, @lineup, earlier, round)
