@@ -20,6 +20,7 @@ pub fn rounds_for(seed: u32, lineup: Lineup, retried: Suspect) -> List<Round> {
   claim result[2].kind == :control
   claim every i in 0..3 { are_a_pair(result[3 + i], result[6 + i], lineup.suspects[i]) }
   claim are_a_pair(result[9], result[10], retried)
+  claim every suspect in lineup.suspects { suspect.put_on(result[11].yours) == result[11].yours }
 
   var rng = random.new(seed)
   [first, second, third] = lineup.suspects

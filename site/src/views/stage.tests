@@ -1,7 +1,7 @@
-import test_tabs { BrowserTab, wait }
+import test_tabs { BrowserTab, css, wait }
 import ../helpers {
-  answer, answered, colors_of, next_round_of, open_after, open_tray, shows_picture, tumbler,
-  whole_game,
+  answer, answered, colors_of, let_pebbles_settle, next_round_of, open_after, open_tray,
+  shows_picture, tumbler, whole_game,
 }
 import ../rules/looks { Look }
 import ../rules/plan { Lineup }
@@ -53,4 +53,36 @@ test "nothing of one round's looks lingers into the next" {
   tab.press("d")
   wait(600ms)
   expect colors_of(tab, "Your pebble") == colors_of(tab, "Reference")
+}
+
+test "a disguise melts away, and doesn't just vanish" {
+  set_time_limit(120s)
+  tab = open_after([16, 11, 10, 7])
+  tab.type(tumbler, "12")
+  tab.press("d")
+  wait(1s)
+  dark = colors_of(tab, "Your pebble")[7]
+  tab.click("They match")
+  wait(300ms)
+  midway = colors_of(tab, "Your pebble")[7]
+  let_pebbles_settle()
+  expect dark.r < midway.r < colors_of(tab, "Your pebble")[7].r - 5
+}
+
+fn drawn_size(tab: BrowserTab, stage: Str) -> Int {
+  tab.attribute(css("{stage} .pebble"), "width")?.to_int() else panic("it has been drawn")
+}
+
+test "while they move, one pebble is never more than a notch coarser than the other" {
+  set_time_limit(120s)
+  tab = open_after([])
+  tab.set_frame_rate(30)
+  tab.reload()
+
+  // A test's workers are so quick that the drafts grow to full size soon after this.
+  for _ in 0..5 {
+    wait(40ms)
+    expect drawn_size(tab, yours) < full_size
+    expect (drawn_size(tab, yours) - drawn_size(tab, reference)).abs() <= 16
+  }
 }
