@@ -77,6 +77,10 @@ pub fn Bench.is_wearing(self, factor: Factor) -> Bool {
 // After an answer, this puts one of the round's differences back, or takes it away again.
 pub fn Bench.toggle(edit self, factor: Factor) {
   claim @yours.step == old @yours.step and @answer == old @answer and @round == old @round
+  claim if @answer is not none and @round.yours.differs_in(@round.reference, factor) {
+    @is_wearing(factor) != old @is_wearing(factor)
+  }
+
   claim every other: Factor {
     other == factor or not @yours.look.differs_in(old @yours.look, other)
   }
