@@ -4,10 +4,10 @@ Match the gloss of two pebbles with different shapes, colors and lighting, and s
 
 It's written in Stet, whose pages are experimental. This one has only been tried in Chromium.
 
-    stet run --watch    # serves it at http://127.0.0.1:8080
-    stet test           # needs Node 22.15 or later, and Chromium
+    stet run --watch     # serves it at http://127.0.0.1:8080
+    stet test --scripts  # needs Node 22.15 or later, and Chromium
     stet prove
-    stet release        # writes the site to site/dist
+    stet release         # writes the site to site/dist
 
 ## Playing
 
@@ -25,13 +25,19 @@ Your answers are saved in the browser until you start a new tray. Pick a pebble 
 
 | Rule | Proved | Only tested |
 |-|-|-|
-| Equal steps have identical surface properties. | Two scenes have the same finish exactly when their steps are equal, whatever their shape, color, light or pose. Each of the 20 steps has less blur, more luster and less pitting than the one before. | That the drawing uses that finish. Sampled pixels of the two canvases agree at the match, and differ a step away. |
+| Equal steps have identical surface properties. | Each point that the studio shades gets the surface of its scene's step, whatever the shape, color, light or pose, and reflects the room with that surface's blur. Each of the 20 steps has less blur, more luster and less pitting than the one before. | The arithmetic from a surface to a pixel: polish adds the same reflection to every color, and brightens the highlight in all 112 looks. That each stage draws its own pebble's look and step, by sampled pixels in every round of both lineups. |
 | The matching step is always within reach. | The tumbler can always be set to the match, and has at least four steps on each side of it. A round never starts at the match, and going straight there allows an answer. | That the slider and the buttons reach every step. |
-| A trial changes only one of shape, color and lighting. | Its pebbles differ in the suspect's factor and in neither of the others, and the suspect is on the pebble that the round names. | That both pebbles share a pose, and the order of the rounds. |
-| Both pebbles are then shown alike. | An answer leaves them with the same shape, color and light, with yours at the step that you chose. Tumbling or putting a difference back doesn't change the answer. | The animation, and what's drawn when it ends. |
-| The tray is fair. | It takes an answer only to its next round, and that leaves earlier answers alone. A suspect isn't blamed if you missed alike on both pebbles, and is blamed, the right way round, if every pair of trials differs by three steps or more in the same direction. | That no round comes twice, sorting the trials into pairs, the totals, the charts and the wording. |
+| A trial changes only one of shape, color and lighting. | Until the answer, its pebbles differ in the suspect's factor and in neither of the others, and the suspect is on the pebble that the round names. The studio draws a scene from its own shape's carving, and looks up no color or light that isn't in the scene. | That a change of any one factor shows plainly in the picture, and that each suspect looks like its name. That both pebbles share a pose, are about equally sharp as they move, and keep nothing of the last round's looks. |
+| The reference's step is hidden until you answer. | The bench offers that step for display exactly when the round has been answered, and it then takes no other answer. | That the views show it no other way, since they can still read the round. In every round of both lineups, at every step of the tumbler, the page reads the same as it does for a round with another match. |
+| Both pebbles are then shown alike. | An answer leaves them with the same shape, color and light, with yours at the step that you chose. Tumbling changes neither the look nor the answer. Putting a difference back changes just that factor, and neither the step nor the answer. | The animation, and what's drawn when it ends. |
+| No round comes twice. | For every seed, a tray that's played from new never offers a round that it has had. A tray takes an answer only to its next round, leaves earlier answers alone, and records once an answer that's sent twice in a row. Each plan has three mixed rounds, a control and four mirrored pairs of trials. | That the retrial goes to the strongest suspect, and stays with it for both rounds. |
+| Verdicts are fair. | A suspect has a verdict once it's been tried on both pebbles, and not before. With as many trials on each, it's blamed, the right way round, exactly when your answers to them were pulled by a step and a half on average. Half a pair changes nothing, and nor does any other round. Blame always has two answers behind it, one on each pebble, whose misses are three steps or more apart. | The totals, the amount that a card gives, the charts and the wording. |
 
-A proof says nothing about a call that panics. Saving, playing in two tabs, dragging, the keys and the layout are only tested.
+The proofs stop at the rules and at what the studio draws from. None covers the vars or the views, or says anything about a call that panics or never ends.
+
+A saved tray is checked as it's read. If it has over twelve answers, or a round that breaks the rules for its kind, the page starts a fresh one. It isn't checked against its seed, so one that's edited by hand may repeat a round.
+
+Saving, playing in two tabs, the keys, which way a key or a drag turns the pebbles, and the layout are only tested. So is the message for a worker that fails to load, by test/failed_download.mjs on the built site.
 
 ## Choices
 
