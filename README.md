@@ -31,7 +31,7 @@ Your answers are saved in the browser until you start a new tray. Pick a pebble 
 | The reference's step is hidden until you answer. | The bench offers that step for display exactly when the round has been answered, and it then takes no other answer. | That the views show it no other way, since they can still read the round. In every round of both lineups, at every step of the tumbler, the page reads the same as it does for a round with another match. |
 | Both pebbles are then shown alike. | An answer leaves them with the same shape, color and light, with yours at the step that you chose. Tumbling changes neither the look nor the answer. Putting a difference back changes just that factor, and neither the step nor the answer. | The animation, and what's drawn when it ends. |
 | No round comes twice. | For every seed, a tray that's played from new never offers a round that it has had. A tray takes an answer only to its next round, leaves earlier answers alone, and records once an answer that's sent twice in a row. Each plan has three mixed rounds, a control and four mirrored pairs of trials. | That the retrial goes to the strongest suspect, and stays with it for both rounds. |
-| Verdicts are fair. | A suspect has a verdict once it's been tried on both pebbles, and not before. With as many trials on each, it's blamed, the right way round, exactly when your answers to them were pulled by a step and a half on average. Half a pair changes nothing, and nor does any other round. Blame always has two answers behind it, one on each pebble, whose misses are three steps or more apart. | The totals, the amount that a card gives, the charts and the wording. |
+| Verdicts are fair. | A suspect has a verdict once it's been tried on both pebbles, and not before. With as many trials on each, it's blamed, the right way round, exactly when your answers to them were pulled by a step and a half on average. Half a pair changes nothing, and nor does a round that isn't one of that suspect's trials. Blame always has two answers behind it, one on each pebble, whose misses are three steps or more apart. | The totals, the amount that a card gives, the charts and the wording. |
 
 The proofs stop at the rules and at what the studio draws from. None covers the vars or the views, or says anything about a call that panics or never ends.
 
