@@ -27,10 +27,14 @@ const profile = mkdtempSync(join(tmpdir(), "pebble-"));
 const flags = ["--headless", "--remote-debugging-pipe", `--user-data-dir=${profile}`];
 if (process.getuid?.() === 0) flags.push("--no-sandbox"); // Chromium has no sandbox for root.
 const chromium = spawn(process.env.CHROME_PATH ?? "chromium", flags, {
-  stdio: ["ignore", "ignore", "ignore", "pipe", "pipe"],
+  stdio: ["ignore", "ignore", "pipe", "pipe", "pipe"],
   timeout: 300_000,
 });
-const exited = once(chromium, "exit");
+
+// Chromium's helpers outlive it for a moment, and may still write to the profile. They all share
+// its stderr, so "close", unlike "exit", comes only when the last of them has ended.
+chromium.stderr.resume();
+const closed = once(chromium, "close");
 
 // Chromium's DevTools protocol sends JSON each way, with a zero byte after each message.
 const replies = [];
@@ -44,7 +48,7 @@ chromium.stdio[4].setEncoding("utf8").on("data", (text) => {
 function send(method, params, sessionId) {
   chromium.stdio[3].write(JSON.stringify({ id: replies.length, method, params, sessionId }) + "\0");
   const reply = new Promise((resolve) => replies.push(resolve));
-  return Promise.race([reply, exited.then(() => assert.fail("Chromium has gone"))]);
+  return Promise.race([reply, closed.then(() => assert.fail("Chromium has gone"))]);
 }
 
 // This runs in the page.
@@ -88,7 +92,7 @@ try {
   }
 } finally {
   server.close();
-  chromium.kill();
-  await exited;
-  rmSync(profile, { recursive: true, force: true, maxRetries: 10 });
+  chromium.stdio[3].end(); // Chromium tidies up and quits when its DevTools pipe ends.
+  await closed;
+  rmSync(profile, { recursive: true });
 }
