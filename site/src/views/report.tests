@@ -38,6 +38,11 @@ test "the headline blames only what the trials show" {
   expect open_after(answers).texts(css(".report h2")) == [headline]
 }
 
+test "a player who gives every pebble the same step isn't told that a disguise moved them" {
+  tab = open_after([10; 12])
+  expect tab.texts(css(".report h2")) == ["No disguise clearly fooled you."]
+}
+
 test "the next tray has three other suspects" {
   tab = open_after(whole_game)
   tab.click("Try three other suspects")
