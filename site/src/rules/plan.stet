@@ -68,11 +68,13 @@ pub proof fn no_round_comes_twice(seed: u32, lineup: Lineup, one: Int, other: In
   }
 }
 
-// The two try the suspect once on each pebble, with the same looks and from the same start.
+// The two try the suspect once on each pebble, with the same looks and from the same start. A player
+// who gives both the same answer has misses under three steps apart, which is too little for blame.
 spec fn are_a_pair(one: Round, other: Round, suspect: Suspect) -> Bool {
   (one.reference, one.yours, one.start) == (other.yours, other.reference, other.start)
     and (one.kind == :trial(suspect, :yours) or other.kind == :trial(suspect, :yours))
     and (one.kind == :trial(suspect, :reference) or other.kind == :trial(suspect, :reference))
+    and -3 < one.target - other.target < 3
 }
 
 // The first reference shows the window plainly, which teaches the player what to look for.

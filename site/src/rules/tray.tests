@@ -31,6 +31,26 @@ test "a tray finds a player's one weakness, and tries it again" (seed: u32, line
   }
 }
 
+type Rise = Int where 0 <= it <= 2
+
+// This player never looks at a disguise. Each further step of the reference raises their answer by
+// up to two, or not at all, and they answer `lag` steps higher when they start from the glassy end.
+test "nothing is blamed if the answers depend only on the match and the start" (
+  seed: u32,
+  lineup: Lineup,
+  lowest_answer: Step,
+  rises: [Rise; 11],
+  lag: Rise,
+) {
+  var tray = Tray(seed, lineup: lineup)
+  while tray.next_round() is some(round) {
+    seen = lowest_answer + rises[..round.target - rounds.lowest_target].sum(rise => Int(rise))
+    answer = polish.nearest_step(if round.start == :glassy { seen + lag } else { seen })
+    tray.record(Attempt { round, answer })
+    expect not tray.findings().any(found => found.has_fooled())
+  }
+}
+
 // The model knows each pair by its place in the tray, and doesn't sort rounds by their suspect.
 test "any answers get the retrial, verdicts and totals that a plain tally gives" (
   seed: u32,
