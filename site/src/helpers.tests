@@ -8,11 +8,11 @@ pub const tumbler = "Time in the tumbler"
 
 // Opens the tray of seed 7, with its first rounds already answered. Its rounds and their matching
 // steps are:
-//     1  mixed, 16                      7  bumps on the reference, 12
-//     2  mixed, 11                      8  darkness on the reference, 7
-//     3  control, 10                    9  cloud on yours, 10
+//     1  mixed, 16                      7  bumps on the reference, 8
+//     2  mixed, 11                      8  darkness on the reference, 10
+//     3  control, 10                    9  cloud on yours, 15
 //     4  bumps on yours, 7             10  retrial on the reference, 7
-//     5  darkness on yours, 12         11  retrial on yours, 11
+//     5  darkness on yours, 12         11  retrial on yours, 7
 //     6  cloud on the reference, 16    12  mixed, 7
 pub fn open_after(answers: [Int]) -> BrowserTab { open_tray(answered(Tray(7), answers)) }
 
@@ -32,7 +32,7 @@ pub fn open_tray(saved: Tray) -> BrowserTab {
 }
 
 // These miss by 0, +3, -1, +1, -4, -2, +1, +3, +3, +2, -3 and 0.
-pub const whole_game = [16, 14, 9, 8, 8, 14, 13, 10, 13, 9, 8, 7]
+pub const whole_game = [16, 14, 9, 8, 8, 14, 9, 13, 18, 9, 4, 7]
 
 pub fn answer(tab: BrowserTab, step: Int) {
   tab.type(tumbler, "{step}")

@@ -68,8 +68,9 @@ pub proof fn no_round_comes_twice(seed: u32, lineup: Lineup, one: Int, other: In
   }
 }
 
-// The two try the suspect once on each pebble, with the same looks and from the same start. A player
-// who gives both the same answer has misses under three steps apart, which is too little for blame.
+// The two try the suspect once on each pebble, with the same looks and from the same start. A
+// player who gives both the same answer has misses under three steps apart, which is too little for
+// blame.
 spec fn are_a_pair(one: Round, other: Round, suspect: Suspect) -> Bool {
   (one.reference, one.yours, one.start) == (other.yours, other.reference, other.start)
     and (one.kind == :trial(suspect, :yours) or other.kind == :trial(suspect, :yours))
@@ -90,7 +91,8 @@ fn mixed_round(edit rng: Rng, reference: Look, start: Start) -> Round {
   rounds.mixed(reference, yours, any_target(edit rng), start)
 }
 
-// A pair shares its setting and its start, so that any pull that those have cancels out.
+// A pair shares its setting, its start and roughly its match, so that any pull that those have
+// cancels out.
 fn trial_pair(edit rng: Rng, suspect: Suspect, used_start: Start? = none) -> (Round, Round) {
   claim are_a_pair(result.0, result.1, suspect) and used_start != result.0.start
 
@@ -98,7 +100,7 @@ fn trial_pair(edit rng: Rng, suspect: Suspect, used_start: Start? = none) -> (Ro
   start = pick(edit rng, Start.all.filter(end => used_start != end))
   wearers: (Side, Side) = if rng.chance(0.5) { (:yours, :reference) } else { (:reference, :yours) }
   first = rounds.trial(suspect, wearers.0, setting, any_target(edit rng), start)
-  second = rounds.trial(suspect, wearers.1, setting, any_target(edit rng), start)
+  second = rounds.trial(suspect, wearers.1, setting, target_near(edit rng, first.target), start)
   (first, second)
 }
 
@@ -112,5 +114,10 @@ fn any_setting(edit rng: Rng) -> Look {
 }
 
 fn any_target(edit rng: Rng) -> Target { rng.between(lowest_target, highest_target) }
+
+// Always using the same step would let a pair's first answer give away its second.
+fn target_near(edit rng: Rng, other: Target) -> Target {
+  rng.between(max(other - 2, lowest_target), min(other + 2, highest_target))
+}
 
 fn pick<T: Copy>(edit rng: Rng, choices: [T]) -> T { choices[rng.below(choices.size)] }

@@ -116,6 +116,16 @@ test "the halves of a pair are mirror images" (seed: u32, lineup: Lineup) {
   }
 }
 
+test "a pair's first match leaves at least three steps open for its second" {
+  var seconds = Map<Int, Set<Int>>()
+  for seed in 0..500 {
+    planned = plan.rounds_for(u32(seed), :usual, :bumps)
+    _ = seconds.get_or_insert(planned[9].target, Set()).add(planned[10].target)
+  }
+
+  expect seconds.size == 12 and seconds.all((_, steps) => steps.size >= 3)
+}
+
 test "the retrial stays with its suspect, even when its first half goes the other way" {
   var tray = Tray(7)
   for attempt in played(7, :usual, :cloud).attempts[..9] { tray.record(attempt) }
@@ -150,4 +160,14 @@ test "an answer that's sent twice is recorded once" (seed: u32) {
 test "a tray reads back as it was saved" (seed: u32, lineup: Lineup) {
   tray = played(seed, lineup, :darkness)
   expect json.try_decode<Tray>(json.encode(tray)) == tray
+}
+
+// This was saved under a plan that gave its seventh round another match.
+const older_tray: [u8] = embed "older_tray.json"
+
+test "a tray from another plan keeps its answers, and can be played to the end" {
+  var tray = json.decode<Tray>(older_tray.utf8_lossy())
+  while tray.next_round() is some(round) { tray.record(Attempt { round, answer: round.target }) }
+  expect tray.attempts.map(it => Int(it.miss())) == [0, 3, -1, 1, -4, -2, 1, 0, 0, 0, 0, 0]
+  expect not repeats_a_round(tray)
 }

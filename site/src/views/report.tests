@@ -30,9 +30,9 @@ test "a whole game ends in a report of what fooled the player" {
 
 test "the headline blames only what the trials show" {
   (answers, headline) = each(
-    ([19, 14, 13, 10, 15, 19, 15, 10, 13, 10, 14, 10], "No disguise clearly fooled you."),
-    ([16, 11, 10, 5, 9, 16, 14, 10, 10, 10, 8, 7], "You mistook bumps and dark color for shine."),
-    ([16, 11, 10, 9, 12, 16, 10, 7, 10, 5, 13, 7], "You missed the shine behind bumps."),
+    ([19, 14, 13, 10, 15, 19, 11, 13, 18, 10, 10, 10], "No disguise clearly fooled you."),
+    ([16, 11, 10, 5, 9, 16, 10, 13, 15, 10, 4, 7], "You mistook bumps and dark color for shine."),
+    ([16, 11, 10, 9, 12, 16, 6, 10, 15, 5, 9, 7], "You missed the shine behind bumps."),
   )
 
   expect open_after(answers).texts(css(".report h2")) == [headline]
