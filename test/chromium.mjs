@@ -38,6 +38,7 @@ export async function withChromium(steps) {
   const chromium = spawn(process.env.CHROME_PATH ?? "chromium", flags, {
     stdio: ["ignore", "ignore", "pipe", "pipe", "pipe"],
     timeout: 300_000,
+    detached: true, // This gives it and its helpers a process group of their own.
   });
 
   // Chromium's helpers outlive it for a moment, and may still write to the profile. They all share
@@ -46,8 +47,13 @@ export async function withChromium(steps) {
   const closed = once(chromium, "close");
   const send = connect(chromium, closed);
 
+  async function crash() {
+    process.kill(-chromium.pid, "SIGKILL");
+    await closed;
+  }
+
   try {
-    await steps({ openTab: () => openTab(send) });
+    await steps({ openTab: () => openTab(send), crash });
   } finally {
     chromium.stdio[3].end(); // Chromium tidies up and quits when its DevTools pipe ends.
     await closed;
@@ -83,8 +89,15 @@ async function openTab(send) {
 
     // Runs a function in the page.
     async ask(question) {
-      const call = { expression: `(${question})()`, returnByValue: true };
+      const call = { expression: `(${question})()`, returnByValue: true, awaitPromise: true };
       return (await this.send("Runtime.evaluate", call))?.result.value;
+    },
+
+    async press(...keys) {
+      for (const key of keys) {
+        await this.send("Input.dispatchKeyEvent", { type: "keyDown", key });
+        await this.send("Input.dispatchKeyEvent", { type: "keyUp", key });
+      }
     },
 
     async expectSoon(question, expected) {
