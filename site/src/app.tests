@@ -1,5 +1,9 @@
-import test_tabs { css, open_tab, wait }
-import ./helpers { answer, brief, colors_of, let_pebbles_settle, open_after, tumbler, whole_game }
+import json
+import test_tabs { css, open_blank_tab, open_tab, wait }
+import ./helpers {
+  answer, answered, brief, colors_of, let_pebbles_settle, open_after, tumbler, whole_game,
+}
+import ./rules/tray { Tray }
 
 with test_tabs
 
@@ -118,6 +122,20 @@ test "a reload after an answer goes on to the next round" {
   expect brief(tab)[0] == "Round 2 of 12"
 }
 
+test "a tray that an earlier version saved goes on, and doesn't come back once it's replaced" {
+  tab = open_blank_tab()
+  tab.store(:local, "tray", json.encode(answered(Tray(7), [16, 14])))
+  tab.visit("/")
+  answer(tab, 9)
+  tab.reload()
+  expect tab.texts(css(".tray strong")) == ["Exact", "3 over", "1 early"]
+
+  tab.click("Start over")
+  tab.click("Start a new tray")
+  tab.reload()
+  expect tab.count(css(".tray strong")) == 0
+}
+
 test "two tabs play one tray" {
   first = open_after([])
   second = open_tab("/")
@@ -132,7 +150,7 @@ test "two tabs play one tray" {
 
 test "an answer to a tray that has been replaced unnoticed is dropped" {
   tab = open_after([16])
-  tab.store(:local, "tray", `{"seed":8,"lineup":"usual","attempts":[]}`, is_heard: false)
+  tab.store(:unsent, "tray", `{"seed":8,"lineup":"usual","attempts":[]}`, is_heard: false)
   answer(tab, 11)
   expect brief(tab)[..2] == ["Round 1 of 12", "Match the shine"]
 }
@@ -148,7 +166,7 @@ test "the game goes on when nothing can be saved" {
 
 test "a save that can't be read gives a fresh tray" {
   tab = open_after([16])
-  tab.store(:local, "tray", "gravel")
+  tab.store(:unsent, "tray", "gravel")
   tab.reload()
   expect brief(tab)[0] == "Round 1 of 12"
 }

@@ -25,9 +25,12 @@ pub fn next_round_of(tray: Tray) -> Round { tray.next_round() else panic("the tr
 
 pub fn open_tray(saved: Tray) -> BrowserTab {
   tab = open_blank_tab()
-  tab.store(:local, "tray", json.encode(saved))
   tab.set_frame_rate(4)
+
+  // A test can only reach this area once the page is open.
   tab.visit("/")
+  tab.store(:unsent, "tray", json.encode(saved), is_heard: false)
+  tab.reload()
   tab
 }
 

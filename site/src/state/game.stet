@@ -1,4 +1,5 @@
 // The game in progress: the saved tray, and what's on the bench.
+import json
 import storage
 import widgets/dialog
 import ../rules/bench { Bench }
@@ -8,8 +9,13 @@ import ../rules/tray { Tray }
 
 fn new_seed() -> u32 { u32(Random.below(1 << 32)) }
 
-var first_tray = Tray(new_seed())
-live saved = storage.slot("tray", @first_tray, on.outside_change: follow_tray())
+// Earlier versions of the page saved the tray here.
+fn older_save() -> Tray? { json.try_decode<Tray>(try Storage.get(:local, "tray")) }
+
+var first_tray = older_save() else Tray(new_seed())
+
+// This area is the one that outlasts a crash of the browser.
+live saved = storage.slot("tray", @first_tray, area: :unsent, on.outside_change: follow_tray())
 pub live results = @saved.value
 
 // `unanswered` is none until the player touches the next round. While an answer is being shown, it
