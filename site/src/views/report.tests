@@ -67,3 +67,15 @@ test "starting over asks first, and then clears the bench in every tab" {
     expect cleared.texts(css(".step")) == ["Step ?", "Step 1"]
   }
 }
+
+test "a question that was left open doesn't erase a tray that another tab has begun since" {
+  tab = open_after(whole_game)
+  tab.click("Try three other suspects")
+  other = open_tab("/")
+  other.click("Try three other suspects")
+  other.click("Start a new tray")
+  answer(other, 9)
+
+  tab.click("Start a new tray")
+  expect other.count(css(".tray strong")) == 1 and tab.count(css(".tray strong")) == 1
+}
