@@ -1,5 +1,6 @@
+import json
 import test_tabs { css, open_tab }
-import ../helpers { answer, brief, open_after, tumbler, whole_game }
+import ../helpers { answer, answered, brief, open_after, tumbler, whole_game }
 
 with test_tabs
 
@@ -78,4 +79,20 @@ test "a question that was left open doesn't erase a tray that another tab has be
 
   tab.click("Start a new tray")
   expect other.count(css(".tray strong")) == 1 and tab.count(css(".tray strong")) == 1
+}
+
+test "a new tray replaces only the tray that was showing when the player was asked" {
+  newer = answered(Tray(each(7, 8)), [16, 11, 10])
+  (is_heard, is_before_question) = (each(false, true), each(false, true))
+  tab = open_after([16, 11])
+  if not is_before_question { tab.click("Start over") }
+  tab.store(:unsent, "tray", json.encode(newer), is_heard: is_heard)
+  if is_before_question { tab.click("Start over") }
+  tab.click("Start a new tray")
+
+  was_showing = is_heard and is_before_question
+  expect tab.count(css(".tray strong")) == if was_showing { 0 } else { 3 }
+  expect tab.is_visible("Another tab has changed the tray, so it's been kept.") != was_showing
+  tab.reload()
+  expect tab.count(css(".tray strong")) == if was_showing { 0 } else { 3 }
 }
