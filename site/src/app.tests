@@ -162,6 +162,10 @@ test "the game goes on when nothing can be saved" {
   tab.click("On to round 2")
   answer(tab, 12)
   expect brief(tab)[..2] == ["Round 2 of 12", "Overpolished by 1 step"]
+
+  tab.click("Start over")
+  tab.click("Start a new tray")
+  expect brief(tab)[0] == "Round 1 of 12"
 }
 
 test "a save that can't be read gives a fresh tray" {

@@ -68,6 +68,16 @@ pub fn Tray.record(edit self, attempt: Attempt) {
   if @next_round() == attempt.round { @attempts.push(attempt) }
 }
 
+// Returns false if this is no longer the tray that the player agreed to give up.
+pub fn Tray.replace(edit self, unwanted: Tray, fresh: Tray) -> Bool {
+  claim result == (old self == unwanted)
+  claim self == if result { fresh } else { old self }
+
+  if self != unwanted { return false }
+  self = fresh
+  true
+}
+
 pub fn Tray.findings(self) -> List<Finding> {
   claim result.map(found => found.suspect) == @lineup.suspects
   claim every found in result {

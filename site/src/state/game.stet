@@ -2,6 +2,7 @@
 import json
 import storage
 import widgets/dialog
+import widgets/toasts
 import ../rules/bench { Bench }
 import ../rules/looks { Factor }
 import ../rules/plan { Lineup }
@@ -73,11 +74,16 @@ pub fn proceed() {
 pub fn review(position: Int) { @revealed = Bench.revealing(@results.attempts[position]) }
 
 pub fn start_tray(lineup: Lineup) {
+  unwanted = @results
   detail = "A new tray replaces this one and its results."
   if not await dialog.confirm("Start a new tray?", detail: detail, accept: "Start a new tray") {
     return
   }
 
-  @saved.set(Tray(new_seed(), lineup: lineup))
+  fresh = Tray(new_seed(), lineup: lineup)
+  if not @saved.change(it => it.replace(unwanted, fresh)) {
+    toasts.show("Another tab has changed the tray, so it's been kept.")
+  }
+
   follow_tray()
 }
