@@ -1,6 +1,8 @@
 import shading { cos, sin }
 import test_tabs { BrowserTab, css, wait }
-import ../helpers { answer, colors_of, let_pebbles_settle, open_after, shows_picture, tumbler }
+import ../helpers {
+  answer, colors_of, let_pebbles_settle, open_after, shows_picture, tumbler, whole_game,
+}
 import ../render/studio { Scene }
 import ../rules/looks { Look }
 
@@ -68,6 +70,19 @@ test "an interrupted touch leaves the pebbles where they were" {
   turned = colors_of(tab, "Reference")
   wait(2s)
   expect turned != before and turned == colors_of(tab, "Reference")
+}
+
+test "a pebble that was held as the bench closed doesn't follow the mouse afterward" {
+  tab = open_after(whole_game[..11])
+  answer(tab, 7)
+  tab.point_at(css(left_stage), 200.0, 150.0)
+  tab.pointer_down()
+  tab.press("enter")
+  tab.pointer_up()
+
+  tab.click(css(".tray li:first-child button"))
+  tab.point_at(css(left_stage), 120.0, 100.0)
+  expect tab.is_visible("Drag a pebble to turn both")
 }
 
 test "the keys turn the pebbles" {
