@@ -1,5 +1,5 @@
 import shading { cos, sin }
-import test_tabs { BrowserTab, css, wait }
+import test_tabs { BrowserTab, css, open_tab, wait }
 import ../helpers {
   answer, colors_of, let_pebbles_settle, open_after, shows_picture, tumbler, whole_game,
 }
@@ -73,13 +73,19 @@ test "an interrupted touch leaves the pebbles where they were" {
 }
 
 test "a pebble that was held as the bench closed doesn't follow the mouse afterward" {
+  set_time_limit(120s)
   tab = open_after(whole_game[..11])
-  answer(tab, 7)
+  tab.type(tumbler, "7")
   tab.point_at(css(left_stage), 200.0, 150.0)
   tab.pointer_down()
-  tab.press("enter")
-  tab.pointer_up()
+  if each(true, false) {
+    for _ in 0..2 { tab.press("enter") }
+  } else {
+    answer(open_tab("/"), 7)
+  }
 
+  expect tab.is_visible("Your tray is full")
+  tab.pointer_up()
   tab.click(css(".tray li:first-child button"))
   tab.point_at(css(left_stage), 120.0, 100.0)
   expect tab.is_visible("Drag a pebble to turn both")

@@ -1,0 +1,38 @@
+#!/usr/bin/env node
+// A menu or another window can take the mouse during a drag, so that the page never hears its button
+// go up. A page test always sends that.
+import assert from "node:assert/strict";
+import { withChromium } from "./chromium.mjs";
+
+const countStages = () => document.querySelectorAll(".scene").length;
+
+function readMiddles() {
+  const boxes = [...document.querySelectorAll(".scene")].map((it) => it.getBoundingClientRect());
+  return boxes.map((box) => ({ x: box.x + box.width / 2, y: box.y + box.height / 2 }));
+}
+
+// The hint goes with the first turn by hand.
+async function haveTurned() {
+  for (let i = 0; i < 2; i++) await new Promise(requestAnimationFrame);
+  return document.querySelector(".drag-hint") === null;
+}
+
+await withChromium(async (chromium) => {
+  const tab = await chromium.openTab();
+  await tab.expectSoon(countStages, 2);
+  const middles = await tab.ask(readMiddles);
+  const mouse = (type, at, button) => tab.send("Input.dispatchMouseEvent", { type, ...at, button });
+  const beside = (at) => ({ ...at, x: at.x + 30 });
+
+  for (const held of middles) {
+    for (const passed of middles) {
+      await mouse("mousePressed", held, "left");
+      await mouse("mouseMoved", beside(passed), "none");
+      assert.equal(await tab.ask(haveTurned), false);
+    }
+  }
+
+  await mouse("mousePressed", middles[0], "left");
+  await mouse("mouseMoved", beside(middles[0]), "left");
+  assert.equal(await tab.ask(haveTurned), true);
+});
