@@ -4,6 +4,10 @@
 import assert from "node:assert/strict";
 import { withChromium } from "./chromium.mjs";
 
+// `force` is the pressure that a mouse reports.
+const down = { button: "left", buttons: 1, force: 0.5 };
+const up = { button: "none", buttons: 0, force: 0 };
+
 const countStages = () => document.querySelectorAll(".scene").length;
 
 function readMiddles() {
@@ -21,18 +25,18 @@ await withChromium(async (chromium) => {
   const tab = await chromium.openTab();
   await tab.expectSoon(countStages, 2);
   const middles = await tab.ask(readMiddles);
-  const mouse = (type, at, button) => tab.send("Input.dispatchMouseEvent", { type, ...at, button });
+  const mouse = (type, at, state) => tab.send("Input.dispatchMouseEvent", { type, ...at, ...state });
   const beside = (at) => ({ ...at, x: at.x + 30 });
 
   for (const held of middles) {
     for (const passed of middles) {
-      await mouse("mousePressed", held, "left");
-      await mouse("mouseMoved", beside(passed), "none");
+      await mouse("mousePressed", held, down);
+      await mouse("mouseMoved", beside(passed), up);
       assert.equal(await tab.ask(haveTurned), false);
     }
   }
 
-  await mouse("mousePressed", middles[0], "left");
-  await mouse("mouseMoved", beside(middles[0]), "left");
+  await mouse("mousePressed", middles[0], down);
+  await mouse("mouseMoved", beside(middles[0]), down);
   assert.equal(await tab.ask(haveTurned), true);
 });

@@ -13,7 +13,8 @@ const friction: F32 = 1.8
 // A pointer that has rested for this many milliseconds is setting the pebble down, not flicking it.
 const longest_flick = 80.0
 
-data Grip { pointer: Int, at: Vec2, time: F64, speed: Vec2 = Vec2.zero() }
+// `senses_pressure` is false for a pointer that may report none even while it's down.
+data Grip { pointer: Int, senses_pressure: Bool, at: Vec2, time: F64, speed: Vec2 = Vec2.zero() }
 
 pub var pose: Pose = Quat.identity()
 pub var has_been_turned = false
@@ -51,7 +52,8 @@ fn place_of(event: PointerEvent) -> Vec2 {
 
 pub fn grab(event: PointerEvent) {
   if event.button != 0 { return }
-  @grip = Grip { pointer: event.id, at: place_of(event), time: event.time_stamp }
+  senses_pressure = event.pressure > 0 and not event.touch
+  @grip = Grip { pointer: event.id, senses_pressure, at: place_of(event), time: event.time_stamp }
   @spin = Vec2.zero()
 }
 
@@ -61,6 +63,13 @@ fn grip_of(event: PointerEvent) -> Grip? {
 
 pub fn drag(event: PointerEvent) {
   held = grip_of(event) else return
+
+  // The release goes unheard if a menu takes it, or if the stage was removed during the drag.
+  if held.senses_pressure and event.pressure == 0 {
+    @grip = none
+    return
+  }
+
   moved = place_of(event) - held.at
   seconds = F32(max(event.time_stamp - held.time, 4.0) / 1000.0)
   turn_by_hand(moved)
