@@ -123,3 +123,15 @@ input::-moz-range-thumb {
     transition: none;
   }
 }
+
+/* A high-contrast theme would drop the gradients that the slider is drawn with. */
+@media (forced-colors: active) {
+  input {
+    forced-color-adjust: none;
+    background-image: linear-gradient(CanvasText, CanvasText);
+  }
+
+  input::-webkit-slider-thumb {
+    background: Highlight;
+  }
+}
