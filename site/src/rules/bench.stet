@@ -13,6 +13,14 @@ pub type Bench {
 }
   // Until it's answered, the player's pebble wears exactly the round's disguise.
   claim if @answer is none { @yours.look == @round.yours }
+  // It never wears a shape, color or light that the round didn't have.
+  claim @yours.look.shape == @round.yours.shape or @yours.look.shape == @round.reference.shape
+  claim @yours.look.color == @round.yours.color or @yours.look.color == @round.reference.color
+  claim @yours.look.light == @round.yours.light or @yours.look.light == @round.reference.light
+  // Until the tumbler has moved, it's at one end of the range, which says nothing about the match.
+  claim if @answer is none and not @has_tumbled {
+    @yours.step == first_step or @yours.step == last_step
+  }
 
 pub fn Bench.new(round: Round) -> Bench {
   // A round never starts out solved, or with its answer showing.
@@ -112,7 +120,7 @@ pub proof fn match_is_in_reach(bench: Bench) {
   claim first_step + 4 <= bench.reference().step <= last_step - 4
 }
 
-// A player who goes straight to the match is never kept from giving it as their answer.
-pub proof fn match_can_be_answered(round: Round) {
-  claim tumbled(Bench(round), round.target).can_answer()
+// However a player got to the match, they're never kept from giving it as their answer.
+pub proof fn match_can_be_answered(bench: Bench) {
+  claim if bench.answer is none and bench.yours.step == bench.round.target { bench.can_answer() }
 }
