@@ -172,10 +172,16 @@ pub fn Finding.has_fooled(self) -> Bool { @verdict() is :looked_shinier | :looke
 
 // How many steps the suspect moved the player in an average trial, in either direction.
 pub fn Finding.strength(self) -> F64 {
+  claim result >= 0.0  // So it's never NaN, and findings can be sorted by it.
+
   if @trials == 0 { 0.0 } else { F64(@pull.abs()) / F64(@trials) }
 }
 
 // The strongest comes first, and ties stay in the order of `suspects`.
 pub fn ranked(attempts: [Attempt], suspects: [Suspect]) -> List<Finding> {
+  claim every suspect in suspects {
+    finding(attempts, suspect).strength() <= result[0].strength()
+  }
+
   suspects.map(suspect => finding(attempts, suspect)).sorted_by(found => -found.strength())
 }

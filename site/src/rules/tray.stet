@@ -37,6 +37,14 @@ pub fn Tray.next_round(self) -> Round? {
     every attempt in @attempts { result != attempt.round }
   }
 
+  // The retrial is of one of the tray's own suspects, and no other has pulled the player further.
+  claim if @attempts.size is 9 | 10 and result?.kind is some(:trial(suspect, _)) {
+    @lineup.suspects.has(suspect) and every other in @lineup.suspects {
+      evidence.finding(@attempts, other).strength()
+        <= evidence.finding(@attempts, suspect).strength()
+    }
+  }
+
   if @is_full() { return none }
 
   // Half a pair doesn't count, so the strongest suspect can't change during its retrial.
