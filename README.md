@@ -15,9 +15,9 @@ It's written in Stet, whose pages are experimental. This one has only been tried
 2. Advance or rewind the tumbler, by its slider, its buttons or the arrow keys, until the finishes seem equal.
 3. Press **They match**, or Enter. Your pebble takes on the reference's shape, color and light. You can then put each difference back, and go on tumbling, without changing your answer.
 
-A tray has twelve rounds. In three everything differs, and in one nothing does. The other eight are *trials* of one suspect: bumps, dark color or cloudy light. Each suspect is tried once on each pebble, and the strongest is then tried on both again. The next tray tries facets, speckles and sunset light.
+A tray has twelve rounds. In three everything differs, and in one nothing does. The other eight are *trials* of one suspect: bumps, dark color or cloudy light. Each suspect is tried once on each pebble, and the strongest is then tried on both again. At the end, **Try three other suspects** starts a tray of facets, speckles and sunset light.
 
-If a suspect passes for shine, you'll stop early when your pebble wears it, and overpolish when the reference does. It's blamed if it pulled you by a step and a half on average. So few trials give a hint, and not a measurement.
+If a suspect passes for shine, you'll stop early when your pebble wears it, and overpolish when the reference does. It's blamed if it pulled you by a step and a half on average. So few trials give a hint, and not a measurement: someone whose answers are off at random by about two steps has a suspect blamed in half their trays.
 
 Your answers are saved in the browser until you start a new tray. Pick a pebble in the tray to see its round again.
 
@@ -26,25 +26,28 @@ Your answers are saved in the browser until you start a new tray. Pick a pebble 
 | Rule | Proved | Only tested |
 |-|-|-|
 | Equal steps have identical surface properties. | Each point that the studio shades gets the surface of its scene's step, whatever the shape, color, light or pose, and reflects the room with that surface's blur. Each of the 20 steps has less blur, more luster and less pitting than the one before. | The arithmetic from a surface to a pixel: polish adds the same reflection to every color, and brightens the highlight in all 112 looks. That each stage draws its own pebble's look and step, by sampled pixels in every round of both lineups. |
-| The matching step is always within reach. | The tumbler can always be set to the match, and has at least four steps on each side of it. A round never starts at the match, and going straight there allows an answer. | That the slider and the buttons reach every step. |
-| A trial changes only one of shape, color and lighting. | Until the answer, its pebbles differ in the suspect's factor and in neither of the others, and the suspect is on the pebble that the round names. The studio draws a scene from its own shape's carving, and looks up no color or light that isn't in the scene. | That a change of any one factor shows plainly in the picture, and that each suspect looks like its name. That both pebbles share a pose, are about equally sharp as they move, and keep nothing of the last round's looks. |
+| The matching step is always within reach. | The tumbler can always be set to the match, and has at least four steps on each side of it. A round starts at one end of the range, never at the match, and however you reach the match you can give it as your answer. | That the slider and the buttons reach every step. |
+| A trial changes only one of shape, color and lighting. | Until the answer, its pebbles differ in the suspect's factor and in neither of the others, and the suspect is on the pebble that the round names. The studio draws a scene from its own shape's carving, and looks up no color or light that isn't in the scene. | That a change of any one factor shows plainly in the picture, and that each suspect looks like its name. That both pebbles share a pose, are about equally sharp as they turn, and keep nothing of the last round's looks. |
 | The reference's step is hidden until you answer. | The bench offers that step for display exactly when the round has been answered, and it then takes no other answer. | That the views show it no other way, since they can still read the round. In every round of both lineups, at every step of the tumbler, the page reads the same as it does for a round with another match. |
-| Both pebbles are then shown alike. | An answer leaves them with the same shape, color and light, with yours at the step that you chose. Tumbling changes neither the look nor the answer. Putting a difference back changes just that factor, and neither the step nor the answer. | The animation, and what's drawn when it ends. |
-| No round comes twice. | For every seed, a tray that's played from new never offers a round that it has had. A tray takes an answer only to its next round, leaves earlier answers alone, and records once an answer that's sent twice in a row. Each plan has three mixed rounds, a control and four mirrored pairs of trials. | That the retrial goes to the strongest suspect, and stays with it for both rounds. |
+| Both pebbles are then shown alike. | An answer leaves them with the same shape, color and light, with yours at the step that you chose. Tumbling changes neither the look nor the answer. Putting a difference back changes just that factor, to what it was in the round, and neither the step nor the answer. | The animation, and what's drawn when it ends. |
+| No round comes twice. | For every seed, a tray that's played from new never offers a round that it has had. A tray takes an answer only to its next round, leaves earlier answers alone, and records once an answer that's sent twice in a row. Each plan has three mixed rounds, a control and four mirrored pairs of trials. The retrial goes to one of the tray's own suspects, and no other is stronger. | That a suspect's strength is its average pull, and that the retrial stays with one suspect for both rounds. |
 | Verdicts are fair. | A suspect has a verdict once it's been tried on both pebbles, and not before. With as many trials on each, it's blamed, the right way round, exactly when your answers to them were pulled by a step and a half on average. Half a pair changes nothing, and nor does a round that isn't one of that suspect's trials. Blame always has two answers behind it, one on each pebble, whose misses are three steps or more apart. A planned pair's matches are closer than that. | That nothing is blamed if your answers depend only on the start and the match, and rise by at most two steps for each of the match's. The totals, the amount that a card gives, the charts and the wording. |
 
 The proofs stop at the rules and at what the studio draws from. None covers the vars or the views, or says anything about a call that panics or never ends.
 
-A saved tray is checked as it's read. If it has over twelve answers, or a round that breaks the rules for its kind, the page starts a fresh one. It isn't checked against its seed, so one that's edited by hand may repeat a round.
+A saved tray is checked as it's read. If it has over twelve answers, or a round that breaks the rules for its kind, the page starts a fresh one, without saying so. It isn't checked against its seed, so one from an earlier plan can be finished, and one that's edited by hand may repeat a round.
 
-Saving, playing in two tabs, the keys, which way a key or a drag turns the pebbles, and the layout are only tested. So is the message for a worker that fails to load, by test/failed_download.mjs on the built site.
+It's proved that `Tray.replace` gives up only the tray that it's told to. That it's told the one that you were asked about is only tested.
+
+Saving, playing in two tabs, the keys, which way a key or a drag turns the pebbles, and the layout are only tested. The scripts in test/ try the built site with a worker that fails to load, a browser that's killed, a drag whose end goes unheard and a high-contrast theme.
 
 ## Choices
 
 - The brief has the reveal share shape and light. This one shares color too, or a trial of color would reveal nothing.
 - Your pebble starts at step 1 or 20, so the start doesn't hint at the answer. **They match** waits until you've moved the tumbler.
 - The two matches of a pair of trials are within two steps of each other. Otherwise a player who leans toward the middle steps would be told that a disguise fooled them. The price is that someone who knows this can narrow the second match to between three and five steps.
-- The page is always dark, so that the device's theme can't change how glossy the stones look.
+- A pebble is drawn coarsely while it changes, and at full size once it rests. So for a moment after each move of the tumbler, yours is coarser than the reference.
+- The page is dark in any theme but a high-contrast one, so that the theme doesn't change how glossy the stones look.
 - It uses Stet's look, icons, dialog, toasts and shortcuts. It leaves out extra/data_table, since the results are a tray of pictures and three small charts, with nothing to sort or filter. It leaves out tabs and tooltips, since there's one screen and its results are written out.
 
 ## The code
