@@ -24,7 +24,7 @@ pub type Bench {
 
 pub fn Bench.new(round: Round) -> Bench {
   // A round never starts out solved, or with its answer showing.
-  claim result.yours.step != round.target
+  claim result.yours.step != round.target and not result.has_tumbled
   claim result.round == round and result.disclosed_target() is none
 
   Bench { round, yours: Pebble { look: round.yours, step: round.start.step } }
