@@ -1,5 +1,6 @@
 #!/usr/bin/env node
-// A high-contrast theme replaces the page's colors and drops its gradients. A page test can't set one.
+// A high-contrast theme replaces the page's colors and drops its gradients. A page test can't set
+// one.
 import assert from "node:assert/strict";
 import { withChromium } from "./chromium.mjs";
 

@@ -1,6 +1,6 @@
 #!/usr/bin/env node
-// A menu or another window can take the mouse during a drag, so that the page never hears its button
-// go up. A page test always sends that.
+// A menu or another window can take the mouse during a drag, so that the page never hears its
+// button go up. A page test always sends that.
 import assert from "node:assert/strict";
 import { withChromium } from "./chromium.mjs";
 
@@ -25,7 +25,8 @@ await withChromium(async (chromium) => {
   const tab = await chromium.openTab();
   await tab.expectSoon(countStages, 2);
   const middles = await tab.ask(readMiddles);
-  const mouse = (type, at, state) => tab.send("Input.dispatchMouseEvent", { type, ...at, ...state });
+  const mouse = (type, at, state) =>
+    tab.send("Input.dispatchMouseEvent", { type, ...at, ...state });
   const beside = (at) => ({ ...at, x: at.x + 30 });
 
   for (const held of middles) {
