@@ -171,3 +171,21 @@ test "a tray from another plan keeps its answers, and can be played to the end" 
   expect tray.attempts.map(it => Int(it.miss())) == [0, 3, -1, 1, -4, -2, 1, 0, 0, 0, 0, 0]
   expect not repeats_a_round(tray)
 }
+
+test "a damaged save is refused, or can still be played to the end" {
+  var readable = 0
+  for at in 0..older_tray.size {
+    for byte in "09-".bytes {
+      damaged = concat([older_tray[..at], [byte], older_tray[at + 1..]])
+      var tray = json.try_decode<Tray>(damaged.utf8_lossy()) else continue
+      while tray.next_round() is some(round) { tray.record(Attempt { round, answer: 10 }) }
+      expect tray.is_full()
+
+      // Another seed may put both halves of a pair on the same pebble.
+      expect tray.findings().all(found => found.verdict() != :untested) or tray.seed != 7
+      readable += 1
+    }
+  }
+
+  expect readable > 0
+}
