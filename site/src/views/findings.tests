@@ -21,6 +21,23 @@ test "each card gives its suspect's trials and their verdict" {
   expect tab.texts(css("{dark} .over strong")) == ["3 over", "2 over"]
 }
 
+test "a slip counts against a suspect only until its retrial is matched exactly" {
+  answers = [16, 11, 10, 7, 12, 16, 20, 10, 15, 7, 7, 7]
+  (played, card) = each(
+    (9, "Bumps passed for about 6.0 steps of polish."),
+    (10, "Bumps passed for about 6.0 steps of polish."),
+    (11, "No clear sign that this fooled you."),
+    (12, "No clear sign that this fooled you."),
+  )
+
+  expect open_after(answers[..played]).texts(css(".verdict"))[0] == card
+}
+
+test "two pairs that pull the same way are blamed, even if one pulls by only a step" {
+  tab = open_after([16, 11, 10, 7, 12, 16, 13, 10, 15, 8, 7, 7])
+  expect tab.texts(css(".guilty .verdict")) == ["Bumps passed for about 1.5 steps of polish."]
+}
+
 test "a bar runs from the match to the answer, on a scale that fits the worst miss" {
   tab = open_after([16, 11, 10, 20, 8])
   for (card, x, width) in [(1, "0", "13"), (2, "-4", "4")] {

@@ -39,6 +39,16 @@ test "the headline blames only what the trials show" {
   expect open_after(answers).texts(css(".report h2")) == [headline]
 }
 
+test "the headline blames nothing that only one pair of trials out of two supports" {
+  answers = each(
+    [16, 11, 10, 7, 12, 16, 20, 10, 15, 7, 7, 7],
+    [16, 11, 10, 7, 12, 16, 8, 10, 15, 19, 7, 7],
+    [16, 11, 10, 7, 12, 16, 20, 10, 15, 6, 12, 7],
+  )
+
+  expect open_after(answers).texts(css(".report h2")) == ["No disguise clearly fooled you."]
+}
+
 test "a player who gives every pebble the same step isn't told that a disguise moved them" {
   tab = open_after([10; 12])
   expect tab.texts(css(".report h2")) == ["No disguise clearly fooled you."]
