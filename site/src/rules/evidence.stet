@@ -78,6 +78,7 @@ pub fn finding(attempts: [Attempt], suspect: Suspect) -> Finding {
   claim result.waits_for_both_pebbles(attempts)
   claim result.follows_average(attempts)
   claim result.is_borne_out(attempts)
+  claim result.forgives_a_slip(attempts)
 
   pairs = pairs_for(attempts, suspect)
   proof pairing_keeps_sums(
@@ -120,7 +121,7 @@ pub proof fn finding_ignores_half_a_pair(
   prove pairs_for(later, suspect) == pairs_for(earlier, suspect)
 }
 
-// The next three say what makes a verdict fair, from the answers alone and with no use of pairs.
+// The next four say what makes a verdict fair, from the answers alone and with no use of pairs.
 pub spec fn Finding.waits_for_both_pebbles(self, attempts: [Attempt]) -> Bool {
   is_tried_on_yours = any it in attempts { it.round.kind == :trial(@suspect, :yours) }
   is_tried_on_reference = any it in attempts { it.round.kind == :trial(@suspect, :reference) }
@@ -148,6 +149,16 @@ pub spec fn Finding.is_borne_out(self, attempts: [Attempt]) -> Bool {
     :looked_shinier => went_further(attempts, @suspect, :reference, :yours)
     :looked_duller => went_further(attempts, @suspect, :yours, :reference)
     else => not @has_fooled()
+  }
+}
+
+// Once a suspect has been retried, a single wrong answer is never enough to blame it.
+pub spec fn Finding.forgives_a_slip(self, attempts: [Attempt]) -> Bool {
+  yours = attempts.filter(it => it.round.kind == :trial(@suspect, :yours))
+  reference = attempts.filter(it => it.round.kind == :trial(@suspect, :reference))
+  if @has_fooled() and yours.size >= 2 and reference.size >= 2 {
+    yours.count(it => it.answer != it.round.target)
+      + reference.count(it => it.answer != it.round.target) >= 2
   }
 }
 

@@ -92,6 +92,7 @@ pub fn Tray.findings(self) -> List<Finding> {
     found.waits_for_both_pebbles(@attempts)
       and found.follows_average(@attempts)
       and found.is_borne_out(@attempts)
+      and found.forgives_a_slip(@attempts)
   }
 
   @lineup.suspects.map(suspect => evidence.finding(@attempts, suspect))

@@ -31,6 +31,22 @@ test "a tray finds a player's one weakness, and tries it again" (seed: u32, line
   }
 }
 
+test "one slip, however large, in a tray of exact answers blames nothing" (
+  seed: u32,
+  lineup: Lineup,
+  slip: Step,
+) {
+  for slipped_at in 0..well_count {
+    var tray = Tray(seed, lineup: lineup)
+    while tray.next_round() is some(round) {
+      answer: Step = if tray.attempts.size == slipped_at { slip } else { round.target }
+      tray.record(Attempt { round, answer })
+    }
+
+    expect tray.findings().all(found => found.verdict() == :no_clear_effect)
+  }
+}
+
 type Rise = Int where 0 <= it <= 2
 
 // This player never looks at a disguise. Each further step of the reference raises their answer by
