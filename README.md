@@ -17,7 +17,7 @@ It's written in Stet, whose pages are experimental. This one has only been tried
 
 A tray has twelve rounds. In three everything differs, and in one nothing does. The other eight are *trials* of one suspect: bumps, dark color or cloudy light. Each suspect is tried once on each pebble, and the strongest is then tried on both again. At the end, **Try three other suspects** starts a tray of facets, speckles and sunset light.
 
-If a suspect passes for shine, you'll stop early when your pebble wears it, and overpolish when the reference does. It's blamed if it pulled you by a step and a half on average. So few trials give a hint, and not a measurement: someone whose answers are off at random by about two steps has a suspect blamed in half their trays.
+If a suspect passes for shine, you'll stop early when your pebble wears it, and overpolish when the reference does. It's blamed if it pulled you by a step and a half on average, and each of its finished pairs of trials pulled that same way. So one slip in a full tray blames nothing. Still, so few trials give a hint, and not a measurement: someone whose answers are off at random by about two steps has a suspect blamed in 47% of their trays, and in 4% if they're off by about one.
 
 Your answers are saved in the browser until you start a new tray. Pick a pebble in the tray to see its round again.
 
@@ -31,7 +31,7 @@ Your answers are saved in the browser until you start a new tray. Pick a pebble 
 | The reference's step is hidden until you answer. | The bench offers that step for display exactly when the round has been answered, and it then takes no other answer. | That the views show it no other way, since they can still read the round. In every round of both lineups, at every step of the tumbler, the page reads the same as it does for a round with another match. |
 | Both pebbles are then shown alike. | An answer leaves them with the same shape, color and light, with yours at the step that you chose. Tumbling changes neither the look nor the answer. Putting a difference back changes just that factor, to what it was in the round, and neither the step nor the answer. | The animation, and what's drawn when it ends. |
 | No round comes twice. | For every seed, a tray that's played from new never offers a round that it has had. A tray takes an answer only to its next round, leaves earlier answers alone, and records once an answer that's sent twice in a row. Each plan has three mixed rounds, a control and four mirrored pairs of trials. The retrial goes to one of the tray's own suspects, and no other is stronger. | That a suspect's strength is its average pull, and that the retrial stays with one suspect for both rounds. |
-| Verdicts are fair. | A suspect has a verdict once it's been tried on both pebbles, and not before. With as many trials on each, it's blamed, the right way round, exactly when your answers to them were pulled by a step and a half on average. Half a pair changes nothing, and nor does a round that isn't one of that suspect's trials. Blame always has two answers behind it, one on each pebble, whose misses are three steps or more apart. A planned pair's matches are closer than that. | That nothing is blamed if your answers depend only on the start and the match, and rise by at most two steps for each of the match's. The totals, the amount that a card gives, the charts and the wording. |
+| Verdicts are fair. | A suspect has a verdict once it's been tried on both pebbles, and not before. With as many trials on each, it's blamed, the right way round, exactly when your answers to them were pulled by a step and a half on average, and every pair was pulled that way. Once it's been retried, one wrong answer can't get it blamed. Half a pair changes nothing, and nor does a round that isn't one of that suspect's trials. Blame always has two answers behind it, one on each pebble, whose misses are three steps or more apart. A planned pair's matches are closer than that. | That one slip in a full tray of exact answers blames nothing, which also needs the slip's suspect to be the one that's retried. How often chance is blamed. That nothing is blamed if your answers depend only on the start and the match, and rise by at most two steps for each of the match's. The totals, the amount that a card gives, the charts and the wording. |
 
 The proofs stop at the rules and at what the studio draws from. None covers the vars or the views, or says anything about a call that panics or never ends.
 

@@ -10,11 +10,13 @@ data Pair { on_yours: Miss, on_reference: Miss }
 pub type Verdict = untested | no_clear_effect | looked_shinier | looked_duller
 
 // `pull` is the shine that the suspect was given, in steps, added up over all the counted trials.
-pub data Finding { key suspect: Suspect, trials: Size, pull: Int }
+// `pairs_agree` is whether each pair pulled, and all of them the same way.
+pub data Finding { key suspect: Suspect, trials: Size, pull: Int, pairs_agree: Bool }
 
 pub fn misses(attempts: [Attempt], suspect: Suspect, wearer: Side) -> List<Miss> {
   spec trials = attempts.filter(it => it.round.kind == :trial(suspect, wearer))
   claim result.size == trials.size and result.sum() == trials.sum(it => it.answer - it.round.target)
+  claim every i, it in trials { result[i] == it.answer - it.round.target }
 
   attempts
     .filter(attempt => attempt.round.kind == :trial(suspect, wearer))
@@ -70,13 +72,15 @@ fn weigh(suspect: Suspect, pairs: [Pair]) -> Finding {
     suspect,
     trials: 2 * pairs.size,
     pull: pairs.sum(pair => pair.on_reference - pair.on_yours),
+    pairs_agree: pairs.all(pair => pair.on_reference > pair.on_yours)
+      or pairs.all(pair => pair.on_reference < pair.on_yours),
   }
 }
 
 pub fn finding(attempts: [Attempt], suspect: Suspect) -> Finding {
   claim result.suspect == suspect
   claim result.waits_for_both_pebbles(attempts)
-  claim result.follows_average(attempts)
+  claim result.follows_pulls(attempts)
   claim result.is_borne_out(attempts)
   claim result.forgives_a_slip(attempts)
 
@@ -86,7 +90,25 @@ pub fn finding(attempts: [Attempt], suspect: Suspect) -> Finding {
     misses(attempts, suspect, :yours),
     misses(attempts, suspect, :reference),
   )
+  proof two_pulls_take_two_misses(
+    attempts.filter(it => it.round.kind == :trial(suspect, :yours)),
+    attempts.filter(it => it.round.kind == :trial(suspect, :reference)),
+  )
   weigh(suspect, pairs)
+}
+
+proof fn two_pulls_take_two_misses(yours: [Attempt], reference: [Attempt]) {
+  claim if yours.size >= 2
+      and reference.size >= 2
+      and yours[0].miss() != reference[0].miss()
+      and yours[1].miss() != reference[1].miss() {
+    wrong_answers(yours) + wrong_answers(reference) >= 2
+  }
+
+  if yours.size >= 2 and reference.size >= 2 {
+    prove wrong_answers(yours) == wrong_answers(yours[..1]) + wrong_answers(yours[1..])
+    prove wrong_answers(reference) == wrong_answers(reference[..1]) + wrong_answers(reference[1..])
+  }
 }
 
 proof fn pairing_keeps_sums(pairs: [Pair], yours: [Miss], reference: [Miss]) {
@@ -121,25 +143,34 @@ pub proof fn finding_ignores_half_a_pair(
   prove pairs_for(later, suspect) == pairs_for(earlier, suspect)
 }
 
-// The next four say what makes a verdict fair, from the answers alone and with no use of pairs.
+// The next four say what makes a verdict fair, from the answers alone and with no use of `Pair`.
 pub spec fn Finding.waits_for_both_pebbles(self, attempts: [Attempt]) -> Bool {
   is_tried_on_yours = any it in attempts { it.round.kind == :trial(@suspect, :yours) }
   is_tried_on_reference = any it in attempts { it.round.kind == :trial(@suspect, :reference) }
   (@verdict() != :untested) == (is_tried_on_yours and is_tried_on_reference)
 }
 
-// With as many trials on each pebble, a suspect is blamed just if its average pull is 1.5 steps.
-pub spec fn Finding.follows_average(self, attempts: [Attempt]) -> Bool {
+// With as many trials on each pebble, a suspect is blamed just if its average pull is 1.5 steps,
+// and each pair of its trials pulled that way.
+pub spec fn Finding.follows_pulls(self, attempts: [Attempt]) -> Bool {
   yours = attempts.filter(it => it.round.kind == :trial(@suspect, :yours))
   reference = attempts.filter(it => it.round.kind == :trial(@suspect, :reference))
   trials = yours.size + reference.size
   pull =
     reference.sum(it => it.answer - it.round.target) - yours.sum(it => it.answer - it.round.target)
   if yours.size == reference.size and trials > 0 {
+    all_shinier = every i, it in yours {
+      reference[i].answer - reference[i].round.target > it.answer - it.round.target
+    }
+
+    all_duller = every i, it in yours {
+      reference[i].answer - reference[i].round.target < it.answer - it.round.target
+    }
+
     @trials == trials
       and @pull == pull
-      and (@verdict() == :looked_shinier) == (2 * pull >= 3 * trials)
-      and (@verdict() == :looked_duller) == (2 * pull <= -3 * trials)
+      and (@verdict() == :looked_shinier) == (2 * pull >= 3 * trials and all_shinier)
+      and (@verdict() == :looked_duller) == (2 * pull <= -3 * trials and all_duller)
   }
 }
 
@@ -157,9 +188,12 @@ pub spec fn Finding.forgives_a_slip(self, attempts: [Attempt]) -> Bool {
   yours = attempts.filter(it => it.round.kind == :trial(@suspect, :yours))
   reference = attempts.filter(it => it.round.kind == :trial(@suspect, :reference))
   if @has_fooled() and yours.size >= 2 and reference.size >= 2 {
-    yours.count(it => it.answer != it.round.target)
-      + reference.count(it => it.answer != it.round.target) >= 2
+    wrong_answers(yours) + wrong_answers(reference) >= 2
   }
+}
+
+spec fn wrong_answers(attempts: [Attempt]) -> Int {
+  attempts.count(it => it.answer != it.round.target)
 }
 
 spec fn went_further(attempts: [Attempt], suspect: Suspect, on: Side, than_on: Side) -> Bool {
@@ -172,10 +206,11 @@ spec fn went_further(attempts: [Attempt], suspect: Suspect, on: Side, than_on: S
   }
 }
 
-// Anyone slips by a step, so a suspect has to be worth a step and a half in each trial.
+// Anyone slips by a step, so a suspect has to be worth a step and a half in an average trial. One
+// large slip can do that much, so its pairs have to agree too.
 pub fn Finding.verdict(self) -> Verdict {
   if @trials == 0 { return :untested }
-  if 2 * @pull.abs() < 3 * @trials { return :no_clear_effect }
+  if 2 * @pull.abs() < 3 * @trials or not @pairs_agree { return :no_clear_effect }
   if @pull > 0 { :looked_shinier } else { :looked_duller }
 }
 

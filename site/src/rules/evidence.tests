@@ -30,7 +30,8 @@ test "a trial doesn't count until it has been tried on the other pebble" {
   half = [tried(:bumps, :yours, -6), tried(:darkness, :reference, 6)]
   expect finding(half, :bumps).verdict() == :untested
   three = [tried(:bumps, :yours, -1), tried(:bumps, :reference, 2), tried(:bumps, :yours, -9)]
-  expect finding(three, :bumps) == Finding { suspect: :bumps, trials: 2, pull: 3 }
+  expect finding(three, :bumps)
+    == Finding { suspect: :bumps, trials: 2, pull: 3, pairs_agree: true }
 }
 
 test "suspects are ranked by their average pull, whichever way it goes" {

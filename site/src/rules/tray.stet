@@ -90,7 +90,7 @@ pub fn Tray.findings(self) -> List<Finding> {
   claim result.map(found => found.suspect) == @lineup.suspects
   claim every found in result {
     found.waits_for_both_pebbles(@attempts)
-      and found.follows_average(@attempts)
+      and found.follows_pulls(@attempts)
       and found.is_borne_out(@attempts)
       and found.forgives_a_slip(@attempts)
   }

@@ -1,3 +1,4 @@
+import random
 import ./evidence { Verdict }
 import ./looks { Factor }
 import ./polish { Step }
@@ -67,6 +68,23 @@ test "nothing is blamed if the answers depend only on the match and the start" (
   }
 }
 
+// README.md quotes these figures.
+test "answers that are off at random get a suspect blamed in this many trays out of 100" {
+  (spread, percent) = each((2.0, 47), (1.0, 4))
+  var rng = random.new(1), blamed = 0
+  for seed in 0..20_000 {
+    var tray = Tray(u32(seed))
+    while tray.next_round() is some(round) {
+      miss = (spread * rng.normal()).round().to_int() else panic("it's finite")
+      tray.record(Attempt { round, answer: polish.nearest_step(round.target + miss) })
+    }
+
+    if tray.findings().any(found => found.has_fooled()) { blamed += 1 }
+  }
+
+  expect (blamed + 100) / 200 == percent
+}
+
 // The model knows each pair by its place in the tray, and doesn't sort rounds by their suspect.
 test "any answers get the retrial, verdicts and totals that a plain tally gives" (
   seed: u32,
@@ -89,16 +107,13 @@ test "any answers get the retrial, verdicts and totals that a plain tally gives"
   }
 
   for card, found in tray.findings() {
-    (trials, pull) = if card == strongest {
-      (4, first_pulls[card] + pulls[9] + pulls[10])
-    } else {
-      (2, first_pulls[card])
-    }
-
-    average = F64(pull) / F64(trials)
-    verdict: Verdict = if average >= 1.5 {
+    var pairs: List<Int> = [first_pulls[card]]
+    if card == strongest { pairs.push(pulls[9] + pulls[10]) }
+    trials = 2 * pairs.size
+    average = F64(pairs.sum()) / F64(trials)
+    verdict: Verdict = if average >= 1.5 and pairs.all(pull => pull > 0) {
       :looked_shinier
-    } else if average <= -1.5 {
+    } else if average <= -1.5 and pairs.all(pull => pull < 0) {
       :looked_duller
     } else {
       :no_clear_effect
