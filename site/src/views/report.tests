@@ -11,7 +11,7 @@ test "a whole game ends in a report of what fooled the player" {
     tab.click(if position < 11 { "On to round {position + 2}" } else { "See what fooled you" })
   }
 
-  headline = "You mistook dark color for shine, and missed the shine behind cloudy light."
+  headline = "You may have mistaken dark color for shine, and missed the shine behind cloudy light."
   expect tab.texts(css(".report h2")) == [headline]
   expect tab.texts(css(".report dd")) == ["2", "6", "4", "1.9"]
 
@@ -32,8 +32,12 @@ test "a whole game ends in a report of what fooled the player" {
 test "the headline blames only what the trials show" {
   (answers, headline) = each(
     ([19, 14, 13, 10, 15, 19, 11, 13, 18, 10, 10, 10], "No disguise clearly fooled you."),
-    ([16, 11, 10, 5, 9, 16, 10, 13, 15, 10, 4, 7], "You mistook bumps and dark color for shine."),
-    ([16, 11, 10, 9, 12, 16, 6, 10, 15, 5, 9, 7], "You missed the shine behind bumps."),
+    ([16, 11, 10, 7, 12, 16, 13, 10, 15, 8, 7, 7], "You may have mistaken bumps for shine."),
+    (
+      [16, 11, 10, 5, 9, 16, 10, 13, 15, 10, 4, 7],
+      "You may have mistaken bumps and dark color for shine.",
+    ),
+    ([16, 11, 10, 9, 12, 16, 6, 10, 15, 5, 9, 7], "You may have missed the shine behind bumps."),
   )
 
   expect open_after(answers).texts(css(".report h2")) == [headline]
