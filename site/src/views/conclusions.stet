@@ -25,9 +25,10 @@ pub fn headline(findings: [Finding]) -> Text {
   (shinier, duller) = (culprits(findings, :looked_shinier), culprits(findings, :looked_duller))
   match (shinier.is_empty(), duller.is_empty()) {
     (true, true) => "No disguise clearly fooled you."
-    (false, true) => "You mistook {shinier} for shine."
-    (true, false) => "You missed the shine behind {duller}."
-    (false, false) => "You mistook {shinier} for shine, and missed the shine behind {duller}."
+    (false, true) => "You may have mistaken {shinier} for shine."
+    (true, false) => "You may have missed the shine behind {duller}."
+    (false, false) =>
+      "You may have mistaken {shinier} for shine, and missed the shine behind {duller}."
   }
 }
 
