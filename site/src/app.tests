@@ -99,6 +99,16 @@ test "each difference can be put back after the answer, and taken off again" {
   expect colors_of(tab, "Your pebble") == colors_of(tab, "Reference")
 }
 
+test "the polish isn't called unchanged once the tumbler has left the answer" {
+  tab = open_after([])
+  answer(tab, 13)
+  tab.click("Shape")
+  tab.type(tumbler, "18")
+  expect tab.texts(css(".disguises p")) == ["Press again to undo:"]
+  tab.type(tumbler, "13")
+  expect tab.texts(css(".disguises p")) == ["The polish is unchanged. Press again to undo:"]
+}
+
 test "only a round's own differences are offered" {
   tab = open_after([16, 11])
   answer(tab, 10)
