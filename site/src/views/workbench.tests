@@ -1,5 +1,5 @@
 import test_tabs { BrowserTab, css }
-import ../helpers { answer, answered, next_round_of, open_tray, tumbler, whole_game }
+import ../helpers { answer, answered, next_round_of, open_after, open_tray, tumbler, whole_game }
 import ../rules/plan { Lineup }
 import ../rules/rounds { Round }
 import ../rules/tray { Tray }
@@ -17,6 +17,28 @@ test "in every round, the reference's step shows after the answer and not before
     expect tab.texts(css(".scale .target")) == ["{target}"]
     tab.press("enter")
     saved = answered(saved, [step])
+  }
+}
+
+test "whatever is put back, and wherever the tumbler is, the line over the differences is true" {
+  tab = open_after([13])
+  tab.click(css(".tray li:first-child button"))
+
+  // These presses go through every set of differences.
+  for pressed in ["Shape", "Color", "Shape", "Lighting", "Shape", "Color", "Shape", "Lighting"] {
+    tab.click(pressed)
+    for step in [1, 12, 16, 14, 20, 13] {
+      tab.type(tumbler, "{step}")
+      line = if tab.count(css(".disguises [aria-pressed=true]")) == 0 {
+        "Only their polish can differ now. Put back:"
+      } else if step == 13 {
+        "The polish is unchanged. Press again to undo:"
+      } else {
+        "Press again to undo:"
+      }
+
+      expect tab.texts(css(".disguises p")) == [line]
+    }
   }
 }
 
