@@ -71,8 +71,10 @@ view Disguises(shown: Bench) {
     <p>
       if shown.yours.look == shown.round.reference {
         "Only their polish can differ now. Put back:"
-      } else {
+      } else if shown.answer == shown.yours.step {
         "The polish is unchanged. Press again to undo:"
+      } else {
+        "Press again to undo:"
       }
     </p>
     for factor in differences {
