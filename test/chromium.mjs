@@ -93,10 +93,19 @@ async function openTab(send) {
       return (await this.send("Runtime.evaluate", call))?.result.value;
     },
 
+    // Returns once the old page has gone.
+    async reload() {
+      await this.ask(() => (window.isOld = true));
+      await this.send("Page.reload");
+      await this.expectSoon(() => window.isOld ?? false, false);
+    },
+
+    // Each key is its name, or the fields of a DevTools key event.
     async press(...keys) {
       for (const key of keys) {
-        await this.send("Input.dispatchKeyEvent", { type: "keyDown", key });
-        await this.send("Input.dispatchKeyEvent", { type: "keyUp", key });
+        const fields = typeof key === "string" ? { key } : key;
+        await this.send("Input.dispatchKeyEvent", { type: "keyDown", ...fields });
+        await this.send("Input.dispatchKeyEvent", { type: "keyUp", ...fields });
       }
     },
 

@@ -1,0 +1,54 @@
+#!/usr/bin/env node
+// Presses W, A, S and D on other keyboard layouts. A page test can't say where a key is.
+import assert from "node:assert/strict";
+import { withChromium } from "./chromium.mjs";
+
+const readRound = () => document.querySelector(".brief .eyebrow")?.textContent;
+
+// Waits for a picture of the reference that's new and at full size, and returns its hash.
+async function readNextPicture() {
+  const canvas = document.querySelector(".pebble");
+  while (canvas.width !== 880 || canvas.toDataURL() === window.lastPicture) {
+    await new Promise(requestAnimationFrame);
+  }
+
+  window.lastPicture = canvas.toDataURL();
+  const hash = await crypto.subtle.digest("SHA-1", new TextEncoder().encode(window.lastPicture));
+  return new Uint32Array(hash).join();
+}
+
+// The hint goes with the first turn by hand.
+async function haveTurned() {
+  for (let i = 0; i < 2; i++) await new Promise(requestAnimationFrame);
+  return document.querySelector(".drag-hint") === null;
+}
+
+await withChromium(async (chromium) => {
+  const tab = await chromium.openTab();
+  const features = [{ name: "prefers-reduced-motion", value: "reduce" }];
+  await tab.send("Emulation.setEmulatedMedia", { features });
+
+  // An answer saves the tray, so each reload shows the same round.
+  await tab.expectSoon(readRound, "Round 1 of 12");
+  await tab.press("ArrowRight", "Enter", "Enter");
+  await tab.expectSoon(readRound, "Round 2 of 12");
+
+  // Presses the keys in a new page, and returns what each one did to the reference.
+  async function effectsOf(keys) {
+    await tab.reload();
+    await tab.expectSoon(readRound, "Round 2 of 12");
+    await tab.ask(readNextPicture);
+    const effects = [];
+    for (const key of keys) {
+      await tab.press(key);
+      effects.push((await tab.ask(haveTurned)) ? await tab.ask(readNextPicture) : "nothing");
+    }
+
+    return effects;
+  }
+
+  const turnedLeft = await effectsOf([{ key: "a", code: "KeyA" }]);
+  assert.ok(!turnedLeft.includes("nothing"));
+  assert.deepEqual(await effectsOf([{ key: "ф", code: "KeyA" }]), turnedLeft);
+  assert.deepEqual(await effectsOf([{ key: "q", code: "KeyA" }]), ["nothing"]);
+});
