@@ -3,6 +3,30 @@
 import assert from "node:assert/strict";
 import { withChromium } from "./chromium.mjs";
 
+const keysTyping = (typed, places = "WASD") =>
+  [...typed].map((key, i) => ({ key, code: `Key${places[i]}` }));
+
+// Each has the keys that should turn the pebbles up, left, down and right.
+const layouts = {
+  Russian: keysTyping("цфыв"),
+  "Russian with Caps Lock": keysTyping("ЦФЫВ"),
+  Greek: keysTyping("ςασδ"),
+  Arabic: keysTyping("صشسي"),
+  Hindi: keysTyping("\u0948\u094b\u0947\u094d"), // These are signs that join a consonant.
+  French: keysTyping("wasd", "ZQSD"),
+};
+
+const [alt, ctrl, meta, shift] = [1, 2, 4, 8];
+
+const idleKeys = [
+  ...keysTyping("zqoe"), // Latin letters in those places, on French and Dvorak keyboards
+  ...keysTyping("üẹßđ"), // Latin letters outside ASCII
+  ...keysTyping(",№٣\u0301"), // No letters at all
+  ...keysTyping("ай", "FQ"), // Russian letters in other places, one of which looks like an a
+  { key: "Dead", code: "KeyA" },
+  ...[alt, ctrl, meta, shift].map((modifiers) => ({ key: "ф", code: "KeyA", modifiers })),
+];
+
 const readRound = () => document.querySelector(".brief .eyebrow")?.textContent;
 
 // Waits for a picture of the reference that's new and at full size, and returns its hash.
@@ -47,8 +71,11 @@ await withChromium(async (chromium) => {
     return effects;
   }
 
-  const turnedLeft = await effectsOf([{ key: "a", code: "KeyA" }]);
-  assert.ok(!turnedLeft.includes("nothing"));
-  assert.deepEqual(await effectsOf([{ key: "ф", code: "KeyA" }]), turnedLeft);
-  assert.deepEqual(await effectsOf([{ key: "q", code: "KeyA" }]), ["nothing"]);
+  const turns = await effectsOf(keysTyping("wasd"));
+  assert.ok(!turns.includes("nothing"));
+  for (const [name, keys] of Object.entries(layouts)) {
+    assert.deepEqual(await effectsOf(keys), turns, `${name} doesn't turn them as English does`);
+  }
+
+  assert.deepEqual(await effectsOf(idleKeys), idleKeys.map(() => "nothing"));
 });
