@@ -11,7 +11,7 @@ It's written in Stet, whose pages are experimental. This one has only been tried
 
 ## Playing
 
-1. Drag either pebble to turn both, or use W, A, S and D.
+1. Drag either pebble to turn both, or use W, A, S and D. If your keyboard types another alphabet, use the keys in their places.
 2. Advance or rewind the tumbler, by its slider, its buttons or the arrow keys, until the finishes seem equal.
 3. Press **They match**, or Enter. Your pebble takes on the reference's shape, color and light. You can then put each difference back, and go on tumbling, without changing your answer.
 
@@ -39,7 +39,7 @@ A saved tray is checked as it's read. If it has over twelve answers, or a round 
 
 It's proved that `Tray.replace` gives up only the tray that it's told to. That it's told the one that you were asked about is only tested.
 
-Saving, playing in two tabs, the keys, which way a key or a drag turns the pebbles, and the layout are only tested. The scripts in test/ try the built site with a worker that fails to load, a browser that's killed, a drag whose end goes unheard and a high-contrast theme.
+Saving, playing in two tabs, the keys, which way a key or a drag turns the pebbles, and the layout are only tested. The scripts in test/ try the built site with a worker that fails to load, a browser that's killed, a drag whose end goes unheard, a high-contrast theme and other keyboard layouts.
 
 ## Choices
 
@@ -47,6 +47,7 @@ Saving, playing in two tabs, the keys, which way a key or a drag turns the pebbl
 - Your pebble starts at step 1 or 20, so the start doesn't hint at the answer. **They match** waits until you've moved the tumbler.
 - The two matches of a pair of trials are within two steps of each other. Otherwise a player who leans toward the middle steps would be told that a disguise fooled them. The price is that someone who knows this can narrow the second match to between three and five steps.
 - A pebble is drawn coarsely while it changes, and at full size once it rests. So for a moment after each move of the tumbler, yours is coarser than the reference.
+- Hindi's vowel signs count as letters, so those keys go by their place too. A key that types punctuation doesn't, so on a Hebrew layout W, which types an apostrophe, does nothing.
 - The page is dark in any theme but a high-contrast one, so that the theme doesn't change how glossy the stones look.
 - It uses Stet's look, icons, dialog, toasts and shortcuts. It leaves out extra/data_table, since the results are a tray of pictures and three small charts, with nothing to sort or filter. It leaves out tabs and tooltips, since there's one screen and its results are written out.
 

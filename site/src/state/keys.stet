@@ -1,4 +1,5 @@
 // The keyboard's shortcuts.
+import browser
 import shading { vec2 }
 import widgets/shortcuts { Command }
 import ./game
@@ -20,6 +21,15 @@ const radians_per_press: F32 = 0.12
 
 var listener = shortcuts.Listener()
 
+// Marks count as letters, since Hindi's vowels are marks, but accents that any script uses don't.
+const non_latin_letter = `(?![\p{Script=Latin}\p{Script=Inherited}])[\p{Letter}\p{Mark}]`
+
+// A letter of another alphabet stands for the Latin one that has its place on the keyboard.
+fn latin_key(event: KeyEvent) -> Text {
+  place = event.code.strip_prefix("Key") else return event.key
+  if RegExp(non_latin_letter, "u").test(event.key) { place.lower_ascii() } else { event.key }
+}
+
 // Enter belongs to whichever button has the focus, if one has.
 pub fn press_on_page(event: KeyEvent) {
   if event.key == "Enter" and event.repeat { event.prevent_default() }
@@ -28,7 +38,7 @@ pub fn press_on_page(event: KeyEvent) {
 
 pub fn press(event: KeyEvent) {
   if game.shown is none { return }
-  pressed = @listener.press(event, commands) else return
+  pressed = @listener.press(KeyEvent { ..event, key: latin_key(event) }, commands) else return
   match pressed {
     :rewind => game.tumble_by(-1)
     :advance => game.tumble_by(1)
