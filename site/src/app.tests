@@ -178,11 +178,18 @@ test "the game goes on when nothing can be saved" {
   expect brief(tab)[0] == "Round 1 of 12"
 }
 
-test "a save that can't be read gives a fresh tray" {
+const new_tray_notice = "Your saved tray couldn't be read, so this is a new one."
+
+test "a save that can't be read gives a fresh tray, and the page says so" {
   tab = open_after([16])
   tab.store(:unsent, "tray", "gravel")
   tab.reload()
-  expect brief(tab)[0] == "Round 1 of 12"
+  expect brief(tab)[0] == "Round 1 of 12" and tab.is_visible(new_tray_notice)
+
+  answer(tab, 9)
+  tab.reload()
+  expect brief(tab)[0] == "Round 2 of 12" and not tab.is_visible(new_tray_notice)
+  expect not open_tab("/", browser: "first visit").is_visible(new_tray_notice)
 }
 
 test "both pebbles and the controls fit on one screen" {
