@@ -192,6 +192,50 @@ test "a save that can't be read gives a fresh tray, and the page says so" {
   expect not open_tab("/", browser: "first visit").is_visible(new_tray_notice)
 }
 
+type Save = missing | readable | damaged(Text)
+
+fn any_save() -> Save {
+  whole = json.encode(answered(Tray(7), [16]))
+  each(
+    Save.missing,
+    :readable,
+    :damaged(""),
+    :damaged(whole.first_bytes(whole.size - 1)),
+    :damaged(whole.replace(`"answer":16`, `"answer":21`)),
+  )
+}
+
+fn Save.text(self, answers: [Int]) -> Text? {
+  match self {
+    :missing => none
+    :readable => json.encode(answered(Tray(7), answers))
+    :damaged(text) => text
+  }
+}
+
+// Earlier versions saved the tray in :local, and it's still there after this one has saved.
+test "the page opens the newest tray that it can read, and says if a newer one was lost" {
+  (newer, older) = (any_save(), any_save())
+  tab = open_tab("/")
+  tab.store(:unsent, "tray", newer.text([16, 11]), is_heard: false)
+  tab.store(:local, "tray", older.text([16]), is_heard: false)
+  tab.reload()
+
+  (kept, notices): (Int, List<Text>) = match (newer, older) {
+    (:readable, _) => (2, [])
+    (:missing, :readable) => (1, [])
+    (:missing, :missing) => (0, [])
+    (_, :readable) => (1, ["Your saved tray couldn't be read, so this is an earlier one."])
+    else => (0, [new_tray_notice])
+  }
+
+  expect tab.count(css(".tray strong")) == kept and tab.texts(css(".alert")) == notices
+  answer(tab, 9)
+  expect tab.count(css(".alert")) == 0
+  tab.reload()
+  expect tab.count(css(".tray strong")) == kept + 1 and tab.count(css(".alert")) == 0
+}
+
 test "both pebbles and the controls fit on one screen" {
   set_time_limit(120s)
   tab = open_after([16, 14, 9, 8])
