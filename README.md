@@ -35,7 +35,7 @@ Your answers are saved in the browser until you start a new tray. Pick a pebble 
 
 The proofs stop at the rules and at what the studio draws from. None covers the vars or the views, or says anything about a call that panics or never ends.
 
-A saved tray is checked as it's read. If it has over twelve answers, or a round that breaks the rules for its kind, the page starts a fresh one, without saying so. It isn't checked against its seed, so one from an earlier plan can be finished, and one that's edited by hand may repeat a round or leave a suspect with no verdict.
+A saved tray is checked as it's read. If it has over twelve answers, has a round that breaks the rules for its kind, or can't be read at all, the page starts a fresh one, and says so until you've answered a round. If the browser still has a readable tray from an earlier version of the page, that one opens instead, and the message calls it "an earlier one". It isn't checked against its seed, so one from an earlier plan can be finished, and one that's edited by hand may repeat a round or leave a suspect with no verdict.
 
 It's proved that `Tray.replace` gives up only the tray that it's told to. That it's told the one that you were asked about is only tested.
 

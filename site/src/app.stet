@@ -27,6 +27,14 @@ view Page() {
         <Icon name={icons.rotate_ccw}/><span class="wide-only">"Start over"</span>
       </button>
     </header>
+    if game.stand_in is some(stand_in) {
+      <p class="alert warning" role="alert">
+        match stand_in {
+          :new_tray => "Your saved tray couldn't be read, so this is a new one."
+          :earlier_tray => "Your saved tray couldn't be read, so this is an earlier one."
+        }
+      </p>
+    }
     if game.shown is some(shown) {
       <Workbench shown={shown}/>
     } else {

@@ -11,13 +11,26 @@ import ../rules/tray { Tray }
 fn new_seed() -> u32 { u32(Random.below(1 << 32)) }
 
 // Earlier versions of the page saved the tray here.
-fn older_save() -> Tray? { json.try_decode<Tray>(try Storage.get(:local, "tray")) }
+var older_save = Storage.get(:local, "tray")
 
-var first_tray = older_save() else Tray(new_seed())
+fn older_tray() -> Tray? { json.try_decode<Tray>(try @older_save) }
+
+var first_tray = older_tray() else Tray(new_seed())
 
 // This area is the one that outlasts a crash of the browser.
 live saved = storage.slot("tray", @first_tray, area: :unsent, on.outside_change: follow_tray())
 pub live results = @saved.value
+
+pub type StandIn = new_tray | earlier_tray
+
+// What's being played in place of a save that can't be read, until that's been saved over.
+pub live stand_in = find_stand_in()
+
+fn find_stand_in() -> StandIn? {
+  if @saved.found is not none { return none }
+  if older_tray() is not none { return if @saved.is_unreadable { :earlier_tray } else { none } }
+  if @saved.is_unreadable or @older_save is not none { :new_tray } else { none }
+}
 
 // `unanswered` is none until the player touches the next round. While an answer is being shown, it
 // waits behind `revealed`.
