@@ -1,5 +1,5 @@
 import json
-import test_tabs { css, open_blank_tab, open_tab, wait }
+import test_tabs { BoundingBox, BrowserTab, css, open_blank_tab, open_tab, wait }
 import ./helpers {
   answer, answered, brief, colors_of, let_pebbles_settle, open_after, tumbler, whole_game,
 }
@@ -244,6 +244,54 @@ test "both pebbles and the controls fit on one screen" {
     button = tab.bounding_box("They match")
     expect button.y + button.height <= F64(height)
     expect not tab.overflows_horizontally(css("html"))
+  }
+}
+
+fn encloses(outer: BoundingBox, inner: BoundingBox) -> Bool {
+  outer.x <= inner.x
+    and outer.y <= inner.y
+    and inner.x + inner.width <= outer.x + outer.width
+    and inner.y + inner.height <= outer.y + outer.height
+}
+
+// A pebble's canvas is a square that holds it however it's turned.
+fn expect_whole_bench(tab: BrowserTab, width: Int, height: Int) {
+  screen = BoundingBox { x: 0, y: 0, width: F64(width), height: F64(height) }
+  for part in tab.bounding_boxes(css(".pebble, .tumbler, .controls > button")) {
+    expect encloses(screen, part)
+  }
+
+  (pebbles, scenes) = (tab.bounding_boxes(css(".pebble")), tab.bounding_boxes(css(".scene")))
+  labels = tab.bounding_boxes(css(".stage figcaption > *, .drag-hint, .brief, .disguises, .alert"))
+  expect (pebbles[0].width, pebbles[0].height) == (pebbles[1].width, pebbles[1].height)
+  for i, pebble in pebbles {
+    expect encloses(scenes[i], pebble) and not labels.any(label => label.overlaps(pebble))
+    expect (pebble.width - pebble.height).abs() < 1 and pebble.height > screen.height / 3
+  }
+
+  expect not tab.overflows_horizontally(css("html"))
+}
+
+test "a phone held sideways shows both pebbles and the controls, before and after the answer" {
+  set_time_limit(120s)
+  (width, height) = each((800, 380), (667, 375))
+  tab = open_after([])
+  tab.resize(width, height)
+  for position, step in whole_game[..4] {
+    expect_whole_bench(tab, width, height)
+    answer(tab, step)
+    expect_whole_bench(tab, width, height)
+    tab.click("On to round {position + 2}")
+  }
+}
+
+test "the grit labels don't touch" {
+  set_time_limit(120s)
+  tab = open_after([])
+  tab.resize(320, 640)
+  grits = tab.bounding_boxes(css(".grits span"))
+  for i in 1..4 {
+    expect grits[i].x - (grits[i - 1].x + grits[i - 1].width) >= 3
   }
 }
 
