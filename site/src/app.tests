@@ -272,26 +272,62 @@ fn expect_whole_bench(tab: BrowserTab, width: Int, height: Int) {
   expect not tab.overflows_horizontally(css("html"))
 }
 
+// A touch screen has larger text and buttons than a narrow window on a desk.
+fn open_sideways() -> (BrowserTab, Int, Int) {
+  (width, height, has_touch) = each(
+    (800, 380, false),
+    (800, 380, true),
+    (667, 375, false),
+    (667, 375, true),
+    (640, 330, true),
+    (932, 430, true),
+  )
+
+  tab = open_blank_tab()
+  if has_touch { tab.add_touch_screen() }
+  tab.resize(width, height)
+  tab.set_frame_rate(4)
+  tab.set_reduced_motion(true)
+  tab.visit("/")
+  (tab, width, height)
+}
+
 test "a phone held sideways shows both pebbles and the controls, before and after the answer" {
   set_time_limit(120s)
-  (width, height) = each((800, 380), (667, 375))
-  tab = open_after([])
-  tab.resize(width, height)
-  for position, step in whole_game[..4] {
+  (tab, width, height) = open_sideways()
+  tab.store(:unsent, "tray", json.encode(Tray(7)))
+  for step in whole_game {
     expect_whole_bench(tab, width, height)
     answer(tab, step)
     expect_whole_bench(tab, width, height)
-    tab.click("On to round {position + 2}")
+    if tab.count(css(".disguises")) > 0 { tab.click(css(".disguises button:last-child")) }
+    expect_whole_bench(tab, width, height)
+    tab.click(css(".controls > button"))
   }
+
+  tab.click(css(".tray li:last-child button"))
+  expect_whole_bench(tab, width, height)
 }
 
-test "the grit labels don't touch" {
+test "a phone held sideways also has room to say that the save couldn't be read" {
+  set_time_limit(120s)
+  (tab, width, height) = open_sideways()
+  tab.store(:unsent, "tray", "gravel")
+  tab.reload()
+  expect_whole_bench(tab, width, height)
+  expect tab.bounding_box(css(".alert")).y >= 0
+}
+
+test "the grit labels don't touch, however wide the window is" {
   set_time_limit(120s)
   tab = open_after([])
-  tab.resize(320, 640)
-  grits = tab.bounding_boxes(css(".grits span"))
-  for i in 1..4 {
-    expect grits[i].x - (grits[i - 1].x + grits[i - 1].width) >= 3
+  height = each(640, 375)
+  for width in 320..=900 by 20 {
+    tab.resize(width, height)
+    grits = tab.bounding_boxes(css(".grits span"))
+    for i in 1..4 {
+      expect grits[i].x - (grits[i - 1].x + grits[i - 1].width) >= 3
+    }
   }
 }
 
