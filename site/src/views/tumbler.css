@@ -36,7 +36,13 @@ button {
   justify-items: center;
   color: var(--muted-foreground);
   font-size: 0.78rem;
-  white-space: nowrap;
+}
+
+/* A label that's too wide for its quarter of the dial takes two lines. */
+.grits {
+  align-items: end;
+  column-gap: 4px;
+  text-align: center;
 }
 
 /* The thumb's middle has to run from the middle of the first number to that of the last. */
@@ -109,6 +115,7 @@ input::-moz-range-thumb {
 
   .grits {
     font-size: 0.68rem;
+    line-height: 1.1;
   }
 }
 
