@@ -48,6 +48,7 @@ Saving, playing in two tabs, the keys, which way a key or a drag turns the pebbl
 - The two matches of a pair of trials are within two steps of each other. Otherwise a player who leans toward the middle steps would be told that a disguise fooled them. The price is that someone who knows this can narrow the second match to between three and five steps.
 - A pebble is drawn coarsely while it changes, and at full size once it rests. So for a moment after each move of the tumbler, yours is coarser than the reference.
 - Hindi's vowel signs count as letters, so those keys go by their place too. A key that types punctuation doesn't, so on a Hebrew layout W, which types an apostrophe, does nothing.
+- On a phone held sideways, the words shrink and each pebble's labels move beside it, so that the whole bench fits.
 - The page is dark in any theme but a high-contrast one, so that the theme doesn't change how glossy the stones look.
 - It uses Stet's look, icons, dialog, toasts and shortcuts. It leaves out extra/data_table, since the results are a tray of pictures and three small charts, with nothing to sort or filter. It leaves out tabs and tooltips, since there's one screen and its results are written out.
 

@@ -85,3 +85,30 @@ h3 {
     padding: 8px 12px 32px;
   }
 }
+
+/* A phone held sideways. The bench and the stage have rules for it too. */
+@media (width >= 560px) and (height < 500px) {
+  main {
+    --above-bench: 44px;
+    gap: 5px;
+    padding: 4px 12px 32px;
+  }
+
+  main:has(> .alert) {
+    --above-bench: 75px;
+  }
+
+  main > .alert {
+    padding-block: 2px;
+    font-size: 0.85rem;
+  }
+
+  .masthead {
+    --control-height: 34px;
+    padding-bottom: 0;
+  }
+
+  .masthead h1 {
+    font-size: 1.15rem;
+  }
+}

@@ -296,13 +296,17 @@ test "a phone held sideways shows both pebbles and the controls, before and afte
   set_time_limit(120s)
   (tab, width, height) = open_sideways()
   tab.store(:unsent, "tray", json.encode(Tray(7)))
-  for step in whole_game {
+  for position, step in whole_game {
     expect_whole_bench(tab, width, height)
     answer(tab, step)
     expect_whole_bench(tab, width, height)
     if tab.count(css(".disguises")) > 0 { tab.click(css(".disguises button:last-child")) }
     expect_whole_bench(tab, width, height)
-    tab.click(css(".controls > button"))
+
+    // The tray's next well goes on too, and has to be scrolled to.
+    tab.click(
+      if position % 2 == 0 { "Play round {position + 2}" } else { css(".controls > button") }
+    )
   }
 
   tab.click(css(".tray li:last-child button"))

@@ -91,3 +91,44 @@ figcaption :global(.window) {
     height: 40px;
   }
 }
+
+/* On a phone held sideways, the labels move to the side, since they'd cover so small a pebble. */
+@media (width >= 560px) and (height < 500px) {
+  .scene {
+    height: 100%;
+    margin-left: 7rem;
+  }
+
+  .pebble {
+    width: auto;
+    aspect-ratio: 1;
+  }
+
+  figcaption {
+    inset: 6px auto 6px 8px;
+    grid-template-rows: auto auto 1fr auto;
+    grid-template-columns: 6rem;
+    justify-items: start;
+    gap: 2px;
+  }
+
+  strong {
+    font-size: 1.05rem;
+  }
+
+  .step {
+    padding-block: 0;
+    font-size: 0.8rem;
+  }
+
+  .look {
+    font-size: 0.7rem;
+    line-height: 1.15;
+  }
+
+  figcaption :global(.window) {
+    justify-self: start;
+    width: 32px;
+    height: 32px;
+  }
+}

@@ -121,3 +121,75 @@ h2 {
     padding: 10px;
   }
 }
+
+/* On a phone held sideways, the pebbles get whatever height the words and the controls leave. A
+   narrow window limits that, so that each pebble still fits beside its labels. */
+@media (width >= 560px) and (height < 500px) {
+  .workbench {
+    grid-template-rows: minmax(48px, auto) minmax(0, 1fr) auto;
+    row-gap: 5px;
+    height: min(100svh - var(--above-bench) - 4px, 50vw - 16px);
+  }
+
+  .brief {
+    display: flex;
+    flex-wrap: wrap;
+    align-items: baseline;
+    align-self: center;
+    column-gap: 10px;
+  }
+
+  h2 {
+    font-size: 1.2rem;
+  }
+
+  .brief p {
+    width: 100%;
+    font-size: 0.8rem;
+  }
+
+  .disguises {
+    grid-column: auto;
+    order: 0;
+    justify-content: end;
+    row-gap: 0;
+    width: 16rem;
+  }
+
+  .disguises p {
+    font-size: 0.75rem;
+    text-align: end;
+  }
+
+  .disguises button {
+    --control-height: 30px;
+    font-size: 0.85rem;
+  }
+
+  .stages {
+    align-self: stretch;
+    gap: 6px;
+  }
+
+  /* The hint would cover the pebbles, so it has the differences' place until they need it. */
+  .drag-hint {
+    inset: -53px 0 auto auto;
+    translate: none;
+    padding: 1px 10px;
+    font-size: 0.75rem;
+  }
+
+  .disguises + .stages .drag-hint {
+    display: none;
+  }
+
+  .controls {
+    column-gap: 12px;
+    padding: 2px 10px;
+  }
+
+  .controls > button {
+    min-width: 10.5rem;
+    font-size: 0.95rem;
+  }
+}
