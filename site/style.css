@@ -52,6 +52,13 @@ h3 {
   color: var(--primary-text);
 }
 
+/* A reload may bring the page back scrolled past its top. */
+main > .alert {
+  position: sticky;
+  top: 0;
+  z-index: 1;
+}
+
 .eyebrow {
   color: var(--primary-text);
   font-size: 0.75rem;

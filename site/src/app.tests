@@ -192,6 +192,17 @@ test "a save that can't be read gives a fresh tray, and the page says so" {
   expect not open_tab("/", browser: "first visit").is_visible(new_tray_notice)
 }
 
+test "that message stays in sight when the page is scrolled down" {
+  set_time_limit(120s)
+  tab = open_after([16])
+  tab.resize(390, 760)
+  tab.store(:unsent, "tray", "gravel")
+  tab.reload()
+  tab.scroll_by(css(".brief"), 0.0, 600.0)
+  wait(1s)
+  expect tab.bounding_box(css(".masthead")).y < -500 and tab.bounding_box(css(".alert")).y >= 0
+}
+
 type Save = missing | readable | damaged(Text)
 
 fn any_save() -> Save {
