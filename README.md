@@ -28,7 +28,7 @@ Your answers are saved in the browser until you start a new tray. Pick a pebble 
 | Equal steps have identical surface properties. | Each point that the studio shades gets the surface of its scene's step, whatever the shape, color, light or pose, and reflects the room with that surface's blur. Each of the 20 steps has less blur, more luster and less pitting than the one before. | The arithmetic from a surface to a pixel: polish adds the same reflection to every color, and brightens the highlight in all 112 looks. That each stage draws its own pebble's look and step, by sampled pixels in every round of both lineups. |
 | The matching step is always within reach. | The tumbler can always be set to the match, and has at least four steps on each side of it. A round starts at one end of the range, never at the match, and however you reach the match you can give it as your answer. | That the slider and the buttons reach every step. |
 | A trial changes only one of shape, color and lighting. | Until the answer, its pebbles differ in the suspect's factor and in neither of the others, and the suspect is on the pebble that the round names. The studio draws a scene from its own shape's carving, and looks up no color or light that isn't in the scene. | That a change of any one factor shows plainly in the picture, and that each suspect looks like its name. That both pebbles share a pose, are about equally sharp as they turn, and keep nothing of the last round's looks. |
-| The reference's step is hidden until you answer. | The bench offers that step for display exactly when the round has been answered, and it then takes no other answer. | That the views show it no other way, since they can still read the round. In every round of both lineups, at every step of the tumbler, the page reads the same as it does for a round with another match. |
+| The reference's step is hidden until you answer. | The bench offers that step for display exactly when the round has been answered, and it then takes no other answer. | That the views show it no other way, since they can still read the round. Every round of both lineups is compared with one that differs only in its match. All of the markup, styles included, is the same at every step of the tumbler, under the help and after a turn. So is every picture but the reference pebble's, with the tumbler at one of the two matches. |
 | Both pebbles are then shown alike. | An answer leaves them with the same shape, color and light, with yours at the step that you chose. Tumbling changes neither the look nor the answer. Putting a difference back changes just that factor, to what it was in the round, and neither the step nor the answer. | The animation, and what's drawn when it ends. |
 | No round comes twice. | For every seed, a tray that's played from new never offers a round that it has had. A tray takes an answer only to its next round, leaves earlier answers alone, and records once an answer that's sent twice in a row. Each plan has three mixed rounds, a control and four mirrored pairs of trials. The retrial goes to one of the tray's own suspects, and no other is stronger. | That a suspect's strength is its average pull, and that the retrial stays with one suspect for both rounds. |
 | Verdicts are fair. | A suspect has a verdict once it's been tried on both pebbles, and not before. With as many trials on each, it's blamed, the right way round, exactly when your answers to them were pulled by a step and a half on average, and every pair was pulled that way. Once it's been retried, one wrong answer can't get it blamed. Half a pair changes nothing, and nor does a round that isn't one of that suspect's trials. Blame always has two answers behind it, one on each pebble, whose misses are three steps or more apart. A planned pair's matches are closer than that. | That one slip in a full tray of exact answers blames nothing, which also needs the slip's suspect to be the one that's retried. How often chance is blamed. That nothing is blamed if your answers depend only on the start and the match, and rise by at most two steps for each of the match's. The totals, the amount that a card gives, the charts and the wording. |
@@ -39,7 +39,7 @@ A saved tray is checked as it's read. If it has over twelve answers, has a round
 
 It's proved that `Tray.replace` gives up only the tray that it's told to. That it's told the one that you were asked about is only tested.
 
-Saving, playing in two tabs, the keys, which way a key or a drag turns the pebbles, and the layout are only tested. The scripts in test/ try the built site with a worker that fails to load, a browser that's killed, a drag whose end goes unheard, a high-contrast theme and other keyboard layouts.
+Saving, playing in two tabs, the keys, which way a key or a drag turns the pebbles, and the layout are only tested. The scripts in test/ try the built site with a worker that fails to load, a browser that's killed, a drag whose end goes unheard, a high-contrast theme and other keyboard layouts, and look for any sign of the reference's step.
 
 ## Choices
 

@@ -88,8 +88,9 @@ async function openTab(send) {
     close: () => send("Target.closeTarget", { targetId }),
 
     // Runs a function in the page.
-    async ask(question) {
-      const call = { expression: `(${question})()`, returnByValue: true, awaitPromise: true };
+    async ask(question, ...args) {
+      const expression = `(${question})(...${JSON.stringify(args)})`;
+      const call = { expression, returnByValue: true, awaitPromise: true };
       return (await this.send("Runtime.evaluate", call))?.result.value;
     },
 

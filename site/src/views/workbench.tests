@@ -1,7 +1,8 @@
+import json
 import test_tabs { BrowserTab, css }
 import ../helpers { answer, answered, next_round_of, open_after, open_tray, tumbler, whole_game }
 import ../rules/plan { Lineup }
-import ../rules/rounds { Round }
+import ../rules/rounds { Round, highest_target, lowest_target }
 import ../rules/tray { Tray }
 
 with test_tabs
@@ -90,4 +91,34 @@ test "until the answer, no word or mark on the page depends on the matching step
   (lineup, position) = (each(Lineup.usual, :unusual), each(0..well_count))
   expect appearances(7, lineup, position)
     == appearances(twin_seed(lineup, position), lineup, position)
+}
+
+// For each round of seed 7's flawless tray, these are the first seeds that have the same round in
+// that place with its match at step 5, at step 6 and so on.
+fn twins_for_each_match(lineup: Lineup) -> List<List<u32>> {
+  ours = flawless_rounds(7, lineup)
+  var twins = List.filled(well_count, Map<Int, u32>()), seed: u32 = 0
+  while twins.any(seeds => seeds.size <= highest_target - lowest_target) {
+    for position, other in flawless_rounds(seed, lineup) {
+      one = ours[position]
+      if (one.kind, one.reference, one.yours, one.start)
+          == (other.kind, other.reference, other.yours, other.start) {
+        _ = twins[position].get_or_insert(other.target, seed)
+      }
+    }
+
+    seed += 1
+  }
+
+  twins.map(
+    seeds => seeds.keys().sorted().map(target => seeds.get(target) else panic("it's a key"))
+  )
+}
+
+const twin_seeds: [u8] = embed "twin_seeds.json"
+
+test "test/hidden_step.mjs has the right seeds" {
+  set_time_limit(120s)
+  lineup = each(Lineup.usual, :unusual)
+  expect json.decode<List<List<u32>>>(twin_seeds.utf8_lossy()) == twins_for_each_match(lineup)
 }
