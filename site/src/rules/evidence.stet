@@ -104,11 +104,6 @@ proof fn two_pulls_take_two_misses(yours: [Attempt], reference: [Attempt]) {
       and yours[1].miss() != reference[1].miss() {
     wrong_answers(yours) + wrong_answers(reference) >= 2
   }
-
-  if yours.size >= 2 and reference.size >= 2 {
-    prove wrong_answers(yours) == wrong_answers(yours[..1]) + wrong_answers(yours[1..])
-    prove wrong_answers(reference) == wrong_answers(reference[..1]) + wrong_answers(reference[1..])
-  }
 }
 
 proof fn pairing_keeps_sums(pairs: [Pair], yours: [Miss], reference: [Miss]) {
@@ -139,7 +134,6 @@ pub proof fn finding_ignores_half_a_pair(
     == misses(earlier, suspect, :yours)
   prove misses(later, suspect, :reference)[..misses(earlier, suspect, :yours).size]
     == misses(earlier, suspect, :reference)
-  prove pairs_for(later, suspect).size == pairs_for(earlier, suspect).size
   prove pairs_for(later, suspect) == pairs_for(earlier, suspect)
 }
 
