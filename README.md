@@ -17,7 +17,7 @@ It's written in Stet, whose pages are experimental. This one has only been tried
 
 A tray has twelve rounds. In three everything differs, and in one nothing does. The other eight are *trials* of one suspect: bumps, dark color or cloudy light. Each suspect is tried once on each pebble, and the strongest is then tried on both again. At the end, **Try three other suspects** starts a tray of facets, speckles and sunset light.
 
-If a suspect passes for shine, you'll stop early when your pebble wears it, and overpolish when the reference does. It's blamed if it pulled you by a step and a half on average, and each of its finished pairs of trials pulled that same way. So one slip in a full tray blames nothing. Still, so few trials give a hint, and not a measurement: someone whose answers are off at random by about two steps has a suspect blamed in 47% of their trays, and in 4% if they're off by about one.
+If a suspect passes for shine, you'll stop early when your pebble wears it, and overpolish when the reference does. It's blamed if it pulled you by a step and a half on average, and each of its finished pairs of trials pulled that same way. So one slip in a full tray of otherwise exact answers blames nothing. Still, so few trials give a hint, and not a measurement: someone whose answers are off at random by about two steps has a suspect blamed in 47% of their trays, and in 4% if they're off by about one.
 
 Your answers are saved in the browser until you start a new tray. Pick a pebble in the tray to see its round again.
 

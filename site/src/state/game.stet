@@ -28,7 +28,10 @@ pub live stand_in = find_stand_in()
 
 fn find_stand_in() -> StandIn? {
   if @saved.found is not none { return none }
-  if older_tray() is not none { return if @saved.is_unreadable { :earlier_tray } else { none } }
+  if older_tray() is not none {
+    return if @saved.is_unreadable { :earlier_tray } else { none }
+  }
+
   if @saved.is_unreadable or @older_save is not none { :new_tray } else { none }
 }
 
