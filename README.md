@@ -15,11 +15,28 @@ It's written in Stet, whose pages are experimental. This one has only been tried
 2. Advance or rewind the tumbler, by its slider, its buttons or the arrow keys, until the finishes seem equal.
 3. Press **They match**, or Enter. Your pebble takes on the reference's shape, color and light. You can then put each difference back, and go on tumbling, without changing your answer.
 
-A tray has twelve rounds. In three everything differs, and in one nothing does. The other eight are *trials* of one suspect: bumps, dark color or cloudy light. Each suspect is tried once on each pebble, and the strongest is then tried on both again. At the end, **Try three other suspects** starts a tray of facets, speckles and sunset light.
+A tray has twelve rounds. In three everything differs, and in one nothing does. The other eight are *trials* of one suspect: bumps, dark color or cloudy light. Each suspect is tried once on each pebble, and the strongest is then tried on both again. At the end, **Try three other suspects** starts a tray of facets, speckles and sunset light, and **Try these suspects again** starts another of the same three.
 
 If a suspect passes for shine, you'll stop early when your pebble wears it, and overpolish when the reference does. It's blamed if it pulled you by a step and a half on average, and each of its finished pairs of trials pulled that same way. So one slip in a full tray of otherwise exact answers blames nothing. Still, so few trials give a hint, and not a measurement: someone whose answers are off at random by about two steps has a suspect blamed in 47% of their trays, and in 4% if they're off by about one.
 
 Your answers are saved in the browser until you start a new tray. Pick a pebble in the tray to see its round again.
+
+## The notebook
+
+**Notebook** adds your trays up. A tray is filed once, at its twelfth answer, or when the page opens on a full one that hasn't been filed. Trays are numbered from 1, and only the newest 30 are kept and counted. The notebook lists them, charts their average miss, and has a card for each of the six suspects. It's saved as the tray is, and open tabs share it. The game's keys do nothing while it's open.
+
+A card draws its suspect's finished pairs of trials, and a pair never spans two trays. A pair's *pull* is half of: the miss with the suspect on the reference, less the miss with it on yours. The *margin* is three times the pulls' sample standard deviation, over the square root of their number. The first of these that applies is the verdict, and nothing is rounded until it's shown.
+
+1. With under four pairs, the card says how many more it needs.
+2. If the average's size is at least 1.5 and above the margin, the suspect is blamed. A full tray's report and its copied results then quote the notebook's headline.
+3. If the average's size plus the margin is under 1.5, you see past it.
+4. Otherwise it's not settled yet.
+
+One slip among otherwise exact answers never gets a suspect blamed.
+
+**Clear notebook** asks first, empties it and restarts the numbers. The current tray stays, and isn't filed again. If another tab files a tray while you're being asked, nothing is cleared, and the page says so.
+
+A notebook that can't be read starts afresh, and the page says so. That doesn't cost you your tray, and an unreadable tray doesn't cost you your notebook.
 
 ## The rules that it keeps
 
