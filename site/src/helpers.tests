@@ -1,6 +1,7 @@
 import json
 import test_tabs { BrowserTab, TestColor, css, open_blank_tab, wait }
 import ./render/picture { Picture }
+import ./rules/notebook { Notebook }
 import ./rules/rounds { Attempt, Round }
 import ./rules/tray { Tray }
 
@@ -22,6 +23,18 @@ pub fn answered(take tray: Tray, answers: [Int]) -> Tray {
 }
 
 pub fn next_round_of(tray: Tray) -> Round { tray.next_round() else panic("the tray is full") }
+
+pub fn exact_tray(seed: Int) -> Tray {
+  var tray = Tray(u32(seed))
+  while tray.next_round() is some(round) { tray.record(Attempt { round, answer: round.target }) }
+  tray
+}
+
+pub fn notebook_of(trays: [Tray]) -> Notebook {
+  var book = Notebook()
+  for tray in trays { book.file(tray) }
+  book
+}
 
 pub fn open_tray(saved: Tray) -> BrowserTab {
   tab = open_blank_tab()

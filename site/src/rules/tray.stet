@@ -1,4 +1,4 @@
-// The tray holds the results of one game, and is all that the page saves.
+// The tray holds the results of one game.
 import json { Json }
 import ./evidence { Finding }
 import ./plan { Lineup }

@@ -1,0 +1,71 @@
+// The notebook keeps finished trays, so that their trials can be added up.
+import json { Json }
+import ./tray { Tray }
+
+pub const capacity = 30
+
+// `trays` has the oldest first, and `last_number` is the newest one's number. A tray is known by
+// its seed, and `filed_seeds` outlasts the trays themselves, since one that's been cleared or
+// dropped may still be open in a tab, or in an earlier version's save.
+pub type Notebook { pub readonly trays: List<Tray>, last_number: Size, filed_seeds: Set<u32> }
+  claim @trays.size == min(@last_number, capacity) and @last_number <= @filed_seeds.size
+  claim every kept in @trays { kept.is_full() and @filed_seeds.has(kept.seed) }
+  // No tray is kept twice.
+  // allow(slow-guard): the first claim leaves at most 30 trays.
+  claim every later in 0..@trays.size {
+    every earlier in 0..later { @trays[earlier].seed != @trays[later].seed }
+  }
+
+pub Notebook is Json
+
+pub fn Notebook.new() -> Notebook {
+  claim result.trays.is_empty() and every seed: u32 { not result.has_filed(seed) }
+
+  Notebook { trays: [], last_number: 0, filed_seeds: Set() }
+}
+
+pub fn Notebook.has_filed(self, seed: u32) -> Bool { @filed_seeds.has(seed) }
+
+pub fn Notebook.is_missing(self, tray: Tray) -> Bool {
+  tray.is_full() and not @has_filed(tray.seed)
+}
+
+// A tray that's unfinished, or has ever been filed, is ignored.
+pub fn Notebook.file(edit self, tray: Tray) {
+  spec is_due = tray.attempts.size == 12 and not old @has_filed(tray.seed)
+  claim if not is_due { identical(self, old self) }
+  claim if is_due {
+    @trays == (old @trays)[max(old @trays.size - 29, 0)..] + [tray]
+      and @last_number == old @last_number + 1
+  }
+
+  claim every seed: u32 {
+    @has_filed(seed) == (old @has_filed(seed) or (is_due and seed == tray.seed))
+  }
+
+  if not @is_missing(tray) { return }
+  if @trays.size == capacity { _ = @trays.remove(0) }
+  @trays.push(tray)
+  @last_number += 1
+  _ = @filed_seeds.add(tray.seed)
+}
+
+// A new tray with a seed that's been filed would be taken for the old one, and never be filed.
+pub fn Notebook.unused_seed(self, drawn: u32) -> u32 {
+  claim not @has_filed(result)
+
+  var seed = drawn
+  while @has_filed(seed) { seed +%= 1 }
+  seed
+}
+
+pub data Entry { key number: Int, tray: Tray }
+
+// The oldest comes first.
+pub fn Notebook.entries(self) -> List<Entry> {
+  claim result.map(entry => entry.tray) == @trays
+  claim every i, entry in result { entry.number == max(@last_number - 29, 1) + i }
+
+  first_number = @last_number - @trays.size + 1
+  List.filled_by(@trays.size, i => Entry { number: first_number + i, tray: @trays[i] })
+}
