@@ -7,6 +7,7 @@ import ./state/game
 import ./state/keys
 import ./views/findings { Findings }
 import ./views/help { HelpButton }
+import ./views/notebook { NotebookButton }
 import ./views/report { Report }
 import ./views/wells { Wells }
 import ./views/workbench { Workbench }
@@ -17,6 +18,7 @@ view Page() {
   <main class="dark" on.keydown={keys.press_on_page(event)}>
     <header class="masthead">
       <h1>"How " <em>"Polished"</em> " Is That Pebble?"</h1>
+      <NotebookButton/>
       <HelpButton/>
       <button
         class="ghost"

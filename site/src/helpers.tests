@@ -47,6 +47,25 @@ pub fn open_tray(saved: Tray) -> BrowserTab {
   tab
 }
 
+// Opens the page on a saved tray, with other trays already in the notebook.
+pub fn open_with_notebook(filed: [Tray], current: Tray) -> BrowserTab {
+  tab = open_tray(Tray(7))
+  tab.store(:unsent, "notebook", json.encode(notebook_of(filed)), is_heard: false)
+  tab.store(:unsent, "tray", json.encode(current), is_heard: false)
+  tab.reload()
+  tab
+}
+
+// Opens the notebook for long enough to read these parts of it.
+pub fn read_notebook(tab: BrowserTab, selector: Str) -> List<Text> {
+  tab.click("Notebook")
+  texts = tab.texts(css(".notebook {selector}"))
+  tab.click("Close")
+  texts
+}
+
+pub fn tray_numbers(tab: BrowserTab) -> List<Text> { read_notebook(tab, "tbody td:first-child") }
+
 // These miss by 0, +3, -1, +1, -4, -2, +1, +3, +3, +2, -3 and 0.
 pub const whole_game = [16, 14, 9, 8, 8, 14, 9, 13, 18, 9, 4, 7]
 

@@ -7,8 +7,9 @@ import ../rules/bench { Bench }
 import ../rules/looks { Factor }
 import ../rules/plan { Lineup }
 import ../rules/tray { Tray }
+import ./filing
 
-fn new_seed() -> u32 { u32(Random.below(1 << 32)) }
+fn new_seed() -> u32 { filing.book.unused_seed(u32(Random.below(1 << 32))) }
 
 // Earlier versions of the page saved the tray here.
 var older_save = Storage.get(:local, "tray")
@@ -50,8 +51,12 @@ pub live position = position_of_revealed() else @results.attempts.size
 
 fn position_of_revealed() -> Size? { @results.attempts.find(try @revealed?.attempt()) }
 
-// Drops whatever no longer belongs to the tray, which another tab may have changed.
+task file_opening_tray { filing.file(@results) }
+
+// Files the tray if it's full, and drops whatever no longer belongs to it. Another tab may have
+// changed it.
 fn follow_tray() {
+  filing.file(@results)
   if @unanswered?.round != @results.next_round() { @unanswered = none }
   if position_of_revealed() is none { @revealed = none }
 }

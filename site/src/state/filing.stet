@@ -1,0 +1,12 @@
+// The saved notebook. It has a slot of its own, so that it and the tray can't spoil each other.
+import storage
+import ../rules/notebook { Notebook }
+import ../rules/tray { Tray }
+
+live saved = storage.slot("notebook", Notebook(), area: :unsent)
+pub live book = @saved.value
+
+// The game calls this at each change to the tray, so a save that failed is tried again then.
+pub fn file(tray: Tray) {
+  if @book.is_missing(tray) or @saved.has_failed { @saved.change(it => it.file(tray)) }
+}

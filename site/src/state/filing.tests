@@ -1,0 +1,89 @@
+import json
+import test_tabs { css, open_blank_tab, open_tab }
+import ../helpers {
+  answer, answered, exact_tray, notebook_of, open_after, read_notebook, tray_numbers, whole_game,
+}
+
+with test_tabs
+
+test "a tray is filed at its twelfth answer, and not again by a reload, a tab or a second look" {
+  tab = open_after(whole_game[..10])
+  answer(tab, 4)
+  expect read_notebook(tab, ".blank") == ["Finish a tray to start your notebook."]
+  expect tray_numbers(tab) == []
+
+  tab.click("On to round 12")
+  answer(tab, 7)
+  listed: List<Text> = ["1", "Bumps, dark color and cloudy light", "2", "1.9"]
+  expect read_notebook(tab, "td") == listed and read_notebook(tab, ".blank") == []
+
+  tab.reload()
+  other = open_tab("/")
+  tab.click(css(".tray li:last-child button"))
+  tab.click("Advance")
+  tab.click("See what fooled you")
+  expect read_notebook(tab, "td") == listed and read_notebook(other, "td") == listed
+}
+
+test "a full tray from before the notebook is filed when the page opens on it" {
+  tab = open_blank_tab()
+  tab.visit("/")
+  tab.store(each(:unsent, :local), "tray", json.encode(exact_tray(7)), is_heard: false)
+  for _ in 0..2 {
+    tab.reload()
+    expect tray_numbers(tab) == ["1"]
+  }
+}
+
+test "a tray that's given up unfinished isn't filed" {
+  tab = open_after(whole_game[..11])
+  tab.click("Start over")
+  tab.click("Start a new tray")
+  expect tray_numbers(tab) == []
+}
+
+test "an open notebook shows the tray that another tab finishes" {
+  tab = open_after(whole_game[..11])
+  other = open_tab("/")
+  other.click("Notebook")
+  answer(tab, 7)
+  expect other.texts(css("tbody td:first-child")) == ["1"] and tray_numbers(tab) == ["1"]
+}
+
+test "a tab that hasn't heard of the twelfth answer doesn't file its own" {
+  tab = open_after(whole_game[..11])
+  finished = answered(Tray(7), whole_game)
+  tab.store(:unsent, "tray", json.encode(finished), is_heard: false)
+  if each(false, true) {
+    tab.store(:unsent, "notebook", json.encode(notebook_of([finished])), is_heard: false)
+  }
+
+  answer(tab, 20)
+  expect read_notebook(tab, "td") == ["1", "Bumps, dark color and cloudy light", "2", "1.9"]
+}
+
+test "filing keeps the trays that this tab hasn't heard of" {
+  tab = open_after(whole_game[..11])
+  tab.store(:unsent, "notebook", json.encode(notebook_of([exact_tray(8)])), is_heard: false)
+  answer(tab, 7)
+  expect read_notebook(tab, "td:last-child") == ["1.9", "0.0"]
+}
+
+test "a tray that's finished in a tab of the version before the notebook is filed" {
+  tab = open_after(whole_game[..11])
+  tab.store(:unsent, "tray", json.encode(answered(Tray(7), whole_game)))
+  expect tray_numbers(tab) == ["1"]
+}
+
+test "a notebook that couldn't be saved is saved with the tray's next change" {
+  tab = open_after(whole_game[..11])
+  tab.set_storage_full(true)
+  answer(tab, 7)
+  expect tray_numbers(tab) == ["1"]
+
+  tab.set_storage_full(false)
+  tab.click("Start over")
+  tab.click("Start a new tray")
+  tab.reload()
+  expect tray_numbers(tab) == ["1"]
+}

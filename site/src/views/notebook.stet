@@ -1,0 +1,32 @@
+// The notebook, which opens over the game.
+import icons { Icon }
+import widgets/dialog
+import ../state/filing
+import ./history { History }
+
+pub view NotebookButton() {
+  var is_open = false
+
+  <button class="ghost" aria-label="Notebook" on.click={@is_open = true}>
+    <Icon name={icons.notebook_pen}/><span class="wide-only">"Notebook"</span>
+  </button>
+  if @is_open { <OpenNotebook on.close={@is_open = false}/> }
+}
+
+view OpenNotebook(on.close) {
+  <dialog.Dialog class="notebook" aria-labelledby="notebook-title" on.close={on.close()}>
+    <header>
+      <span class="eyebrow" id="notebook-title" tabindex="-1" autofocus>"Your notebook"</span>
+      <button class="ghost icon" aria-label="Close" on.click={on.close()}>
+        <Icon name={icons.x}/>
+      </button>
+    </header>
+    <div class="pages">
+      if filing.book.trays.is_empty() {
+        <p class="blank">"Finish a tray to start your notebook."</p>
+      } else {
+        <History entries={filing.book.entries()}/>
+      }
+    </div>
+  </dialog.Dialog>
+}
