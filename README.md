@@ -32,7 +32,7 @@ A card draws its suspect's finished pairs of trials, and a pair never spans two 
 3. If the average's size plus the margin is under 1.5, you see past it.
 4. Otherwise it's not settled yet.
 
-One slip among otherwise exact answers never gets a suspect blamed.
+One slip among otherwise exact answers never gets a suspect blamed. Chance seldom does: after five trays of the same suspects, someone whose answers are off at random by about two steps has a suspect blamed in 0.9% of their notebooks. That's 4.8% if they're off by about three, and none of 20,000 simulated notebooks if they're off by about one. Verdicts may change as trays come and go.
 
 **Clear notebook** asks first, empties it and restarts the numbers. The current tray stays, and isn't filed again. If another tab files a tray while you're being asked, nothing is cleared, and the page says so.
 

@@ -2,7 +2,7 @@ import json
 import test_tabs { BrowserTab, TestColor, css, open_blank_tab, wait }
 import ./render/picture { Picture }
 import ./rules/notebook { Notebook }
-import ./rules/rounds { Attempt, Round }
+import ./rules/rounds { Attempt, Round, Suspect }
 import ./rules/tray { Tray }
 
 pub const tumbler = "Time in the tumbler"
@@ -24,9 +24,22 @@ pub fn answered(take tray: Tray, answers: [Int]) -> Tray {
 
 pub fn next_round_of(tray: Tray) -> Round { tray.next_round() else panic("the tray is full") }
 
-pub fn exact_tray(seed: Int) -> Tray {
+pub fn exact_tray(seed: Int) -> Tray { pulled_tray(seed, :bumps, [0, 0]) }
+
+// A full tray that's exact but for one suspect's two pairs. Each gap is twice its pair's pull.
+pub fn pulled_tray(seed: Int, suspect: Suspect, gaps: [Int]) -> Tray {
   var tray = Tray(u32(seed))
-  while tray.next_round() is some(round) { tray.record(Attempt { round, answer: round.target }) }
+  while tray.next_round() is some(round) {
+    gap = gaps[if tray.attempts.size < 9 { 0 } else { 1 }]
+    miss = match round.kind {
+      :trial(tried, :reference) if tried == suspect => gap - gap / 2
+      :trial(tried, :yours) if tried == suspect => -gap / 2
+      else => 0
+    }
+
+    tray.record(Attempt { round, answer: round.target + miss })
+  }
+
   tray
 }
 

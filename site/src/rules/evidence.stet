@@ -3,6 +3,7 @@
 // A suspect that looks like shine makes the player stop early when their own pebble wears it, and
 // overpolish when the reference does. A habit of always going too far moves both misses the same
 // way. So trials are counted in pairs, one on each pebble, and only their difference matters.
+import ./polish { first_step, last_step }
 import ./rounds { Attempt, Miss, Side, Suspect }
 
 data Pair { on_yours: Miss, on_reference: Miss }
@@ -42,6 +43,13 @@ fn pairs_for(attempts: [Attempt], suspect: Suspect) -> List<Pair> {
     on_yours: yours[i],
     on_reference: reference[i],
   })
+}
+
+// A pair's miss with the suspect on the reference, less its miss with it on the player's pebble.
+pub type Gap = Int where 2 * (first_step - last_step) <= it <= 2 * (last_step - first_step)
+
+pub fn gaps(attempts: [Attempt], suspect: Suspect) -> List<Gap> {
+  pairs_for(attempts, suspect).map(pair => pair.on_reference - pair.on_yours)
 }
 
 fn weigh(suspect: Suspect, pairs: [Pair]) -> Finding {

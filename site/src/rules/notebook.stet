@@ -1,5 +1,7 @@
 // The notebook keeps finished trays, so that their trials can be added up.
 import json { Json }
+import ./rounds { Suspect }
+import ./tally { Tally }
 import ./tray { Tray }
 
 pub const capacity = 30
@@ -68,4 +70,8 @@ pub fn Notebook.entries(self) -> List<Entry> {
 
   first_number = @last_number - @trays.size + 1
   List.filled_by(@trays.size, i => Entry { number: first_number + i, tray: @trays[i] })
+}
+
+pub fn Notebook.tallies(self) -> List<Tally> {
+  Suspect.all.map(suspect => tally.tally(@trays, suspect))
 }
