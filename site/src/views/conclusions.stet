@@ -1,5 +1,6 @@
-// What the page says about a tray's findings.
+// What the page says about a tray's findings, and about the notebook's.
 import ../rules/evidence { Finding, Verdict }
+import ../rules/tally { Tally }
 import ../rules/tray { Tray }
 
 pub fn listed(words: [Str]) -> Text {
@@ -32,6 +33,47 @@ pub fn headline(findings: [Finding]) -> Text {
   }
 }
 
+pub fn notebook_verdict(found: Tally) -> Text {
+  match found.verdict() {
+    :needs_more(pairs) => "Needs {pairs.with_noun("more pair", "more pairs")} of trials."
+    :passes_for_shine => "Passes for {worth(found)}."
+    :hides_shine => "Hides {worth(found)}."
+    :seen_past => "You see past this."
+    :unsettled => "Not settled yet."
+  }
+}
+
+fn worth(found: Tally) -> Text {
+  average = found.average() else panic("blame takes four pairs")
+  margin = found.margin() else panic("blame takes four pairs")
+  "{average.abs().to_fixed(1)} steps of polish, give or take {margin.to_fixed(1)}"
+}
+
+fn signed(steps: F64) -> Text {
+  size = steps.abs().to_fixed(1)
+  if size == "0.0" { size } else if steps > 0.0 { "+{size}" } else { "−{size}" }
+}
+
+pub fn figures(found: Tally) -> Text {
+  average = found.average() else return "No pairs yet"
+  start = "{found.gaps.size.with_noun("pair", "pairs")} · average {signed(average)}"
+  if found.margin() is some(margin) { "{start} · margin {margin.to_fixed(1)}" } else { start }
+}
+
+fn blamed(tallies: [Tally], wanted: tally.Verdict) -> Text {
+  listed(tallies.filter(found => found.verdict() == wanted).map(found => found.suspect.noun))
+}
+
+pub fn notebook_headline(tallies: [Tally]) -> Text {
+  (shinier, duller) = (blamed(tallies, :passes_for_shine), blamed(tallies, :hides_shine))
+  match (shinier.is_empty(), duller.is_empty()) {
+    (true, true) => "Nothing is known to fool you yet."
+    (false, true) => "You mistake {shinier} for shine."
+    (true, false) => "You miss the shine behind {duller}."
+    (false, false) => "You mistake {shinier} for shine, and miss the shine behind {duller}."
+  }
+}
+
 fn dot(miss: Int) -> Str {
   if miss > 0 { "🟠" } else if miss < 0 { "🔵" } else { "🟢" }
 }
@@ -47,3 +89,4 @@ pub fn summary(results: Tray) -> Text {
 }
 
 expect listed(["bumps"]) == "bumps" and listed(["a", "b", "c"]) == "a, b and c"
+expect [-1.25, -0.04, 0.0, 2.5].map(signed) == ["−1.3", "0.0", "0.0", "+2.5"]

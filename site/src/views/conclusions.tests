@@ -7,3 +7,16 @@ test "a headline that names a suspect only says that it may have fooled the play
   expect findings.all(found => said.contains(found.suspect.noun) == found.has_fooled())
   expect said.starts_with("You may have ") == findings.any(found => found.has_fooled())
 }
+
+test "the notebook's headline names every suspect that it blames, each the right way round" {
+  tallies = [
+    Tally { suspect: :bumps, gaps: [4, 4, 4, 4] },
+    Tally { suspect: :facets, gaps: [-4, -4, -4, -4] },
+    Tally { suspect: :darkness, gaps: [4, 4, 4, 4] },
+    Tally { suspect: :speckles, gaps: [9, 9, 9] },
+    Tally { suspect: :sunset, gaps: [4, 4, 4, 4] },
+  ]
+
+  expect notebook_headline(tallies)
+    == "You mistake bumps, dark color and sunset light for shine, and miss the shine behind facets."
+}

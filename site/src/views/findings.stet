@@ -31,9 +31,13 @@ pub view Findings(results: Tray) {
 view Sample(suspect: Suspect) {
   <figure>
     <Thumbnail look={suspect.take_off(sample_look)} step={sample_step}/>
-    <Thumbnail look={suspect.put_on(sample_look)} step={sample_step}/>
+    <SuspectPebble suspect={suspect}/>
     <figcaption>"Both are at step {sample_step}"</figcaption>
   </figure>
+}
+
+pub view SuspectPebble(suspect: Suspect) {
+  <Thumbnail look={suspect.put_on(sample_look)} step={sample_step}/>
 }
 
 view Trials(suspect: Suspect, attempts: [Attempt]) {

@@ -32,9 +32,19 @@ header {
   padding: 22px 24px 24px;
 }
 
-.blank {
-  color: var(--muted-foreground);
+hgroup {
   text-align: center;
+}
+
+h2 {
+  font-size: clamp(1.55rem, 4vw, 2.2rem);
+  line-height: 1.15;
+  text-wrap: balance;
+}
+
+.blank {
+  margin-top: 8px;
+  color: var(--primary-text);
 }
 
 @media (width < 560px), (height < 500px) {

@@ -2,7 +2,9 @@
 import icons { Icon }
 import widgets/dialog
 import ../state/filing
+import ./conclusions
 import ./history { History }
+import ./tallies { Tallies }
 
 pub view NotebookButton() {
   var is_open = false
@@ -14,6 +16,9 @@ pub view NotebookButton() {
 }
 
 view OpenNotebook(on.close) {
+  live totals = filing.book.tallies()
+  live is_blank = filing.book.trays.is_empty()
+
   <dialog.Dialog class="notebook" aria-labelledby="notebook-title" on.close={on.close()}>
     <header>
       <span class="eyebrow" id="notebook-title" tabindex="-1" autofocus>"Your notebook"</span>
@@ -22,11 +27,12 @@ view OpenNotebook(on.close) {
       </button>
     </header>
     <div class="pages">
-      if filing.book.trays.is_empty() {
-        <p class="blank">"Finish a tray to start your notebook."</p>
-      } else {
-        <History entries={filing.book.entries()}/>
-      }
+      <hgroup>
+        <h2>{conclusions.notebook_headline(@totals)}</h2>
+        if @is_blank { <p class="blank">"Finish a tray to start your notebook."</p> }
+      </hgroup>
+      <Tallies tallies={@totals}/>
+      if not @is_blank { <History entries={filing.book.entries()}/> }
     </div>
   </dialog.Dialog>
 }

@@ -1,0 +1,69 @@
+// The notebook's card for each suspect.
+import ../rules/tally { Tally, telling_pull }
+import ./conclusions
+import ./findings { SuspectPebble }
+
+pub view Tallies(tallies: List<Tally>) {
+  // Every card has the same scale, which fits the strongest pull.
+  reach = max(tallies.flat_map(found => found.pulls()).map(pull => pull.abs()).max() else 0.0, 4.0)
+
+  <section class="tallies" aria-label="What your trays add up to">
+    for found in tallies {
+      <article class.guilty={found.is_blamed()}>
+        <header>
+          <div>
+            <h3>{found.suspect.label}</h3>
+            <p class="ruling" class.exact={found.verdict() == :seen_past}>
+              {conclusions.notebook_verdict(found)}
+            </p>
+          </div>
+          <SuspectPebble suspect={found.suspect}/>
+        </header>
+        <Pulls found={found} reach={reach}/>
+      </article>
+    }
+  </section>
+  <p class="key">
+    "Each dot is a pair of trials, oldest first, and shows how many steps of polish the suspect passed for or hid. The gold line is their average, and the band is its margin. With four pairs or more, a suspect is blamed when its line reaches a dashed one, at a step and a half, and its band is clear of zero."
+  </p>
+}
+
+const chart_height = 120.0
+
+// How far down the chart a pull is drawn. The edges are left for the labels.
+fn depth(pull: F64, reach: F64) -> F64 { chart_height / 2.0 - 42.0 * pull / reach }
+
+fn tone(pull: F64) -> Literal {
+  if pull > 0.0 { "over" } else if pull < 0.0 { "early" } else { "exact" }
+}
+
+view Pulls(found: Tally, reach: F64) {
+  pulls = found.pulls()
+
+  <figure>
+    <svg height={chart_height} aria-hidden="true">
+      if found.average() is some(average) and found.margin() is some(margin) {
+        (top, bottom) = (depth(average + margin, reach), depth(average - margin, reach))
+        <rect class="margin" y={top} width="100%" height={bottom - top}/>
+      }
+      for i, level in [-telling_pull, 0.0, telling_pull] key i {
+        y = depth(level, reach)
+        <line class={if level == 0.0 { "zero" } else { "telling" }} x2="100%" y1={y} y2={y}/>
+      }
+      if found.average() is some(average) {
+        <line class="average" x2="100%" y1={depth(average, reach)} y2={depth(average, reach)}/>
+      }
+      for i, pull in pulls key i {
+        <circle
+          class={tone(pull)}
+          cx="{100.0 * (F64(i) + 0.5) / F64(pulls.size)}%"
+          cy={depth(pull, reach)}
+          r={if pulls.size > 24 { 2.3 } else { 4.0 }}
+        />
+      }
+      <text x="6" y="12">"↑ passes for shine"</text>
+      <text x="6" y={chart_height - 5.0}>"↓ hides shine"</text>
+    </svg>
+    <figcaption>{conclusions.figures(found)}</figcaption>
+  </figure>
+}

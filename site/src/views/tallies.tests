@@ -1,0 +1,103 @@
+import test_tabs { BrowserTab, css }
+import ../helpers {
+  answer, answered, exact_tray, open_after, open_with_notebook, pulled_tray, read_notebook,
+  tray_numbers, whole_game,
+}
+import ../rules/rounds { Suspect }
+import ../rules/tray { Tray }
+
+with test_tabs
+
+const bumps = "article:nth-child(1)"
+const darkness = "article:nth-child(3)"
+const cloud = "article:nth-child(5)"
+const nothing_known = "Nothing is known to fool you yet."
+
+test "each card says how many more pairs it needs" {
+  tab = open_after(whole_game[..11])
+  expect read_notebook(tab, "h3")
+    == ["Bumps", "Facets", "Dark color", "Speckles", "Cloudy light", "Sunset light"]
+  expect read_notebook(tab, ".ruling") == List.filled(6, "Needs 4 more pairs of trials.")
+  expect read_notebook(tab, ".tallies circle") == []
+
+  answer(tab, 7)
+  expect read_notebook(tab, ".ruling")
+    == [3, 4, 2, 4, 3, 4].map(pairs => "Needs {pairs} more pairs of trials.")
+  expect read_notebook(tab, "h2") == [nothing_known]
+  expect read_notebook(tab, "{darkness} figcaption") == ["2 pairs · average +3.0 · margin 1.5"]
+  expect read_notebook(tab, "{cloud} figcaption") == ["1 pair · average −2.5"]
+}
+
+test "a card that needs one more pair says so" {
+  tab = open_with_notebook([exact_tray(8)], answered(Tray(7), whole_game))
+  expect read_notebook(tab, "{bumps} .ruling") == ["Needs 1 more pair of trials."]
+}
+
+test "a suspect that pulls steadily one way is blamed, unless its margin is as large" {
+  (suspect, gaps, card, ruling, headline): (Suspect, List<Int>, Str, Str, Str) = each(
+    (
+      :darkness,
+      [6, 4, 4, 6],
+      darkness,
+      "Passes for 2.5 steps of polish, give or take 0.9.",
+      "You mistake dark color for shine.",
+    ),
+    (
+      :cloud,
+      [-3, -3, -3, -3],
+      cloud,
+      "Hides 1.5 steps of polish, give or take 0.0.",
+      "You miss the shine behind cloudy light.",
+    ),
+    (:cloud, [-6, -6, -6, 0], cloud, "Not settled yet.", nothing_known),
+  )
+
+  tab = open_with_notebook([pulled_tray(1, suspect, gaps[..2])], pulled_tray(2, suspect, gaps[2..]))
+  expect read_notebook(tab, "{card} .ruling") == [ruling] and read_notebook(tab, "h2") == [headline]
+  expect read_notebook(tab, ".guilty h3").size == if headline == nothing_known { 0 } else { 1 }
+}
+
+test "a small slip is seen past, and a larger one leaves the suspect unsettled" {
+  (slip, ruling) = each(
+    (0, "You see past this."),
+    (2, "You see past this."),
+    (3, "Not settled yet."),
+    (12, "Not settled yet."),
+  )
+
+  slipped = answered(Tray(7), [16, 11, 10, 7, 12, 16, 8 + slip, 10, 15, 7, 7, 7])
+  tab = open_with_notebook([exact_tray(8)], slipped)
+  expect read_notebook(tab, "{bumps} .ruling") == [ruling]
+  expect read_notebook(tab, "h2") == [nothing_known]
+}
+
+// The pull that something on the bumps card is drawn at, on a scale that reaches 4.
+fn drawn_at(tab: BrowserTab, part: Str, attribute: Str) -> F64 {
+  y = tab.attribute(css(".tallies {bumps} {part}"), attribute)?.to_float() else panic("it's drawn")
+  (60.0 - y) / 10.5
+}
+
+test "a card draws each pair at its pull, with their average and margin" {
+  tab = open_with_notebook([pulled_tray(1, :bumps, [6, 4])], pulled_tray(2, :bumps, [-1, 3]))
+  tab.click("Notebook")
+  expect [1, 2, 3, 4].map(n => drawn_at(tab, "circle:nth-of-type({n})", "cy"))
+    == [3.0, 2.0, -0.5, 1.5]
+  expect drawn_at(tab, ".average", "y1") == 1.5 and drawn_at(tab, ".zero", "y1") == 0.0
+
+  // The margin is 3 × √(6.5 / 3) / 2, or 2.208, and the band spans twice that.
+  expect drawn_at(tab, ".margin", "y").to_fixed(3) == "3.708"
+  expect tab.attribute(css(".tallies {bumps} .margin"), "height")?.first_bytes(5) == "46.36"
+}
+
+test "the thirty-first tray takes the first one's pairs out of the notebook" {
+  set_time_limit(120s)
+  filed = [pulled_tray(100, :bumps, [8, 8])] + List.filled_by(29, i => exact_tray(101 + i))
+  tab = open_with_notebook(filed, answered(Tray(7), [16, 11, 10, 7, 12, 16, 8, 10, 15, 7, 7]))
+  expect read_notebook(tab, "{bumps} circle").size == 60
+  expect read_notebook(tab, "{bumps} circle[cy='18']").size == 2
+
+  answer(tab, 7)
+  expect tray_numbers(tab) == List.filled_by(30, i => "{31 - i}")
+  expect read_notebook(tab, "{bumps} circle").size == 60
+  expect read_notebook(tab, "{bumps} circle[cy='60']").size == 60
+}
