@@ -1,4 +1,4 @@
-// The notebook's trays.
+// The notebook's trays, as a chart and a list.
 import fields
 import extra/data_table { Query }
 import ../rules/notebook { Entry }
@@ -30,6 +30,33 @@ pub view History(entries: List<Entry>) {
   live table = data_table.table(@lines, line => "{line.number}", @columns, @one_page)
 
   <section class="history" aria-label="Your trays">
+    <Misses entries={entries}/>
     <data_table.Table table={@table} label="Your trays, newest first" cards={false}/>
   </section>
+}
+
+// A bar for each tray, with the oldest on the left.
+view Misses(entries: [Entry]) {
+  worst = entries.map(entry => entry.tray.average_miss()).max() else 0.0
+  top = max(worst.ceil(), 1.0)
+
+  <figure>
+    <figcaption>
+      <h3>"Are you improving?"</h3>
+      "Each tray's average miss, in steps. Lower is better."
+    </figcaption>
+    <div class="chart" class.crowded={entries.size > 10} aria-hidden="true">
+      <div class="axis">
+        for i, share in [1.0, 0.5, 0.0] key i { <span>{(top * share).to_fixed(1)}</span> }
+      </div>
+      <div class="bars">
+        for entry in entries {
+          <div class="tray-bar">
+            <div class="bar" style.height="{100.0 * entry.tray.average_miss() / top}%"></div>
+            <span>"{entry.number}"</span>
+          </div>
+        }
+      </div>
+    </div>
+  </figure>
 }

@@ -1,7 +1,7 @@
-import test_tabs { css }
+import test_tabs { css, wait }
 import ../helpers {
-  answered, brief, exact_tray, open_after, open_with_notebook, read_notebook, tray_numbers, tumbler,
-  whole_game,
+  answered, brief, exact_tray, open_after, open_with_notebook, pulled_tray, read_notebook,
+  tray_numbers, tumbler, whole_game,
 }
 import ../rules/tray { Tray }
 
@@ -31,4 +31,39 @@ test "the list has the newest tray first, with each one's own suspects and total
     "2 | Facets, speckles and sunset light | 0 | {unusual.average_miss().to_fixed(1)}",
     "1 | Bumps, dark color and cloudy light | 12 | 0.0",
   ]
+}
+
+test "the chart has a bar for each tray's average miss, oldest first" {
+  set_time_limit(120s)
+
+  // These miss by 23, 12 and 0 steps in their twelve rounds.
+  filed = [answered(Tray(7), whole_game), pulled_tray(8, :bumps, [6, 6])]
+  tab = open_with_notebook(filed, exact_tray(9))
+  tab.click("Notebook")
+  expect tab.texts(css(".axis span")) == ["2.0", "1.0", "0.0"]
+  expect tab.texts(css(".tray-bar span")) == ["1", "2", "3"]
+
+  full = tab.bounding_box(css(".tray-bar:first-child")).height
+  bars = tab.bounding_boxes(css(".tray-bar .bar"))
+  expect bars[..2].map(bar => (24.0 * bar.height / full).round()) == [23.0, 12.0]
+  expect bars[2].height == 2 and bars[0].x < bars[1].x < bars[2].x
+}
+
+test "a full notebook fits the window's width, and can be closed from its far end" {
+  set_time_limit(120s)
+  filed = List.filled_by(130, i => pulled_tray(100 + i, :darkness, [8, 5]))
+  tab = open_with_notebook(filed, answered(Tray(7), whole_game))
+  tab.click("Notebook")
+  for (width, height) in [(320, 640), (390, 760), (600, 900), (667, 375), (960, 700), (1280, 650)] {
+    tab.resize(width, height)
+    tab.scroll_by(css(".notebook"), 0.0, 9000.0)
+    wait(1s)
+    expect not tab.overflows_horizontally(css(".notebook"))
+    for box in tab.bounding_boxes(css(".notebook :is(article, .chart, td)")) {
+      expect box.x >= 0 and box.x + box.width <= F64(width)
+    }
+
+    expect tab.bounding_box(css("tbody tr:last-child")).y < F64(height)
+    expect 0 <= tab.bounding_box("Close").y < 60
+  }
 }

@@ -15,7 +15,7 @@ const nothing_known = "Nothing is known to fool you yet."
 
 test "each card says how many more pairs it needs" {
   tab = open_after(whole_game[..11])
-  expect read_notebook(tab, "h3")
+  expect read_notebook(tab, "article h3")
     == ["Bumps", "Facets", "Dark color", "Speckles", "Cloudy light", "Sunset light"]
   expect read_notebook(tab, ".ruling") == List.filled(6, "Needs 4 more pairs of trials.")
   expect read_notebook(tab, ".tallies circle") == []
