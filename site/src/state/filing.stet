@@ -5,6 +5,7 @@ import ../rules/tray { Tray }
 
 live saved = storage.slot("notebook", Notebook(), area: :unsent)
 pub live book = @saved.value
+pub live tallies = @book.tallies()
 
 // The game calls this at each change to the tray, so a save that failed is tried again then.
 pub fn file(tray: Tray) {

@@ -96,7 +96,12 @@ pub fn review(position: Int) { @revealed = Bench.revealing(@results.attempts[pos
 
 pub fn start_tray(lineup: Lineup) {
   unwanted = @results
-  detail = "A new tray replaces this one and its results."
+  detail = if filing.book.trays.has(unwanted) {
+    "This one's results stay in your notebook."
+  } else {
+    "A new tray replaces this one and its results."
+  }
+
   if not await dialog.confirm("Start a new tray?", detail: detail, accept: "Start a new tray") {
     return
   }

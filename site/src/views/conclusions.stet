@@ -74,18 +74,26 @@ pub fn notebook_headline(tallies: [Tally]) -> Text {
   }
 }
 
+// A report quotes the notebook only when that blames something.
+pub fn notebook_line(tallies: [Tally]) -> Text? {
+  if not tallies.any(found => found.is_blamed()) { return none }
+  "Your notebook says: {notebook_headline(tallies)}"
+}
+
 fn dot(miss: Int) -> Str {
   if miss > 0 { "🟠" } else if miss < 0 { "🔵" } else { "🟢" }
 }
 
 // This is for pasting into a message.
-pub fn summary(results: Tray) -> Text {
-  """
+pub fn summary(results: Tray, tallies: [Tally]) -> Text {
+  text = """
     How Polished Is That Pebble?
     {results.attempts.map(attempt => dot(attempt.miss())).join("")}
     {results.exact_matches()} exact, and {results.average_miss().to_fixed(1)} steps off on average.
     “{headline(results.findings())}”
     """
+
+  if notebook_line(tallies) is some(line) { "{text}\n{line}" } else { text }
 }
 
 expect listed(["bumps"]) == "bumps" and listed(["a", "b", "c"]) == "a, b and c"

@@ -16,7 +16,6 @@ pub view NotebookButton() {
 }
 
 view OpenNotebook(on.close) {
-  live totals = filing.book.tallies()
   live is_blank = filing.book.trays.is_empty()
 
   <dialog.Dialog class="notebook" aria-labelledby="notebook-title" on.close={on.close()}>
@@ -28,10 +27,10 @@ view OpenNotebook(on.close) {
     </header>
     <div class="pages">
       <hgroup>
-        <h2>{conclusions.notebook_headline(@totals)}</h2>
+        <h2>{conclusions.notebook_headline(filing.tallies)}</h2>
         if @is_blank { <p class="blank">"Finish a tray to start your notebook."</p> }
       </hgroup>
-      <Tallies tallies={@totals}/>
+      <Tallies tallies={filing.tallies}/>
       if not @is_blank { <History entries={filing.book.entries()}/> }
     </div>
   </dialog.Dialog>

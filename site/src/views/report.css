@@ -39,6 +39,12 @@ p {
   font-size: 0.87rem;
 }
 
+.from-notebook {
+  color: var(--primary-text);
+  font: 1.25rem / 1.3 var(--font-heading);
+  text-wrap: balance;
+}
+
 .row {
   justify-content: center;
 }

@@ -2,11 +2,12 @@
 import icons { Icon }
 import widgets/toasts
 import ../rules/tray { Tray }
+import ../state/filing
 import ../state/game
 import ./conclusions
 
 fn copy_summary(results: Tray) {
-  if await Clipboard.write(conclusions.summary(results)) {
+  if await Clipboard.write(conclusions.summary(results, filing.tallies)) {
     toasts.show("Your results are copied.", kind: :success)
   } else {
     toasts.show("This browser wouldn't copy them.", kind: :error)
@@ -17,6 +18,9 @@ pub view Report(results: Tray) {
   <section class="report" aria-label="Your results">
     <span class="eyebrow">"Your tray is full"</span>
     <h2 tabindex="-1" autofocus>{conclusions.headline(results.findings())}</h2>
+    if conclusions.notebook_line(filing.tallies) is some(line) {
+      <p class="from-notebook">{line}</p>
+    }
     <dl>
       <div class="exact"><dt>"Exact matches"</dt><dd>"{results.exact_matches()}"</dd></div>
       <div class="over"><dt>"Overpolished"</dt><dd>"{results.overpolished()}"</dd></div>
@@ -27,6 +31,7 @@ pub view Report(results: Tray) {
       <button class="primary" on.click={await game.start_tray(results.lineup.next)}>
         "Try three other suspects"
       </button>
+      <button on.click={await game.start_tray(results.lineup)}>"Try these suspects again"</button>
       <button on.click={await copy_summary(results)}>
         <Icon name={icons.clipboard}/>"Copy results"
       </button>

@@ -1,6 +1,10 @@
 import json
 import test_tabs { css, open_tab }
-import ../helpers { answer, answered, brief, open_after, tumbler, whole_game }
+import ../helpers {
+  answer, answered, brief, exact_tray, open_after, open_tray, open_with_notebook, pulled_tray,
+  tray_numbers, tumbler, whole_game,
+}
+import ../rules/plan { Lineup }
 
 with test_tabs
 
@@ -64,6 +68,44 @@ test "the next tray has three other suspects" {
   tab.click("Start a new tray")
   expect brief(tab)[0] == "Round 1 of 12" and tab.count(css(".tray strong")) == 0
   expect tab.texts(css(".findings h3")) == ["Facets", "Speckles", "Sunset light"]
+}
+
+test "the same suspects can be tried again, and the old tray stays in every tab's notebook" {
+  (lineup, suspects): (Lineup, List<Text>) = each(
+    (:usual, ["Bumps", "Dark color", "Cloudy light"]),
+    (:unusual, ["Facets", "Speckles", "Sunset light"]),
+  )
+
+  tab = open_tray(answered(Tray(7, lineup: lineup), whole_game))
+  other = open_tab("/")
+  tab.click(css(".tray li:last-child button"))
+  tab.click("See what fooled you")
+  tab.click("Try these suspects again")
+  expect tab.is_visible("This one's results stay in your notebook.")
+  tab.click("Start a new tray")
+  expect brief(tab)[0] == "Round 1 of 12" and tab.texts(css(".findings h3")) == suspects
+  expect tray_numbers(tab) == ["1"] and tray_numbers(other) == ["1"]
+}
+
+test "every way to start a tray says that a filed one stays in the notebook" {
+  tab = open_after(whole_game)
+  tab.click(each("Start over", "Try three other suspects"))
+  expect tab.is_visible("This one's results stay in your notebook.")
+}
+
+test "the report and the copied results quote the notebook once it blames something" {
+  second = pulled_tray(2, :darkness, [4, 6])
+  headline = "You may have mistaken dark color for shine."
+  (first, quoted): (Tray, List<Text>) = each(
+    (pulled_tray(1, :darkness, [6, 4]), ["Your notebook says: You mistake dark color for shine."]),
+    (exact_tray(1), []),
+  )
+
+  tab = open_with_notebook([first], second)
+  expect tab.texts(css(".report h2")) == [headline] and tab.texts(css(".from-notebook")) == quoted
+  tab.click("Copy results")
+  copied = (tab.copied() else "").lines()
+  expect copied[3] == "“{headline}”" and copied[4..].join("\n") == quoted.join("\n")
 }
 
 test "starting over asks first, and then clears the bench in every tab" {
