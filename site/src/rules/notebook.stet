@@ -52,6 +52,21 @@ pub fn Notebook.file(edit self, tray: Tray) {
   _ = @filed_seeds.add(tray.seed)
 }
 
+// Returns false if a tray has been filed since the player saw the notebook as `seen`.
+pub fn Notebook.clear(edit self, seen: Notebook) -> Bool {
+  claim result == every seed: u32 {
+    if old @has_filed(seed) { seen.has_filed(seed) }
+  }
+
+  claim if result { @trays.is_empty() and @last_number == 0 } else { identical(self, old self) }
+  claim every seed: u32 { @has_filed(seed) == old @has_filed(seed) }
+
+  if @filed_seeds.any(seed => not seen.has_filed(seed)) { return false }
+  @trays.clear()
+  @last_number = 0
+  true
+}
+
 // A new tray with a seed that's been filed would be taken for the old one, and never be filed.
 pub fn Notebook.unused_seed(self, drawn: u32) -> u32 {
   claim not @has_filed(result)

@@ -29,6 +29,25 @@ test "the newest 30 are kept with their numbers, and one that's been dropped doe
     == List.filled_by(min(count, 30), i => (oldest + i, 100 + oldest + i))
 }
 
+test "clearing restarts the numbers, and doesn't let an old tray back in" {
+  seen = notebook_of([exact_tray(7), exact_tray(8)])
+  var book = copy seen
+  expect book.clear(seen) and book.trays == []
+  expect book.clear(seen)  // Another tab's clearing isn't a filing.
+
+  for seed in [8, 9, 7] { book.file(exact_tray(seed)) }
+  expect numbers_and_seeds(book) == [(1, 9)]
+}
+
+test "nothing is cleared if a tray has been filed unseen, even if there are as many as before" {
+  seen = notebook_of(List.filled_by(each(1, 30), i => exact_tray(i)))
+  var book = copy seen
+  if each(false, true) { expect book.clear(seen) }
+  book.file(exact_tray(99))
+  before = book
+  expect not book.clear(seen) and book == before
+}
+
 test "a new tray never gets the seed of one that's been filed" {
   book = notebook_of([7, 8, 4294967295].map(seed => exact_tray(seed)))
   expect [u32(6), 7, 4294967295].map(drawn => book.unused_seed(drawn)) == [6, 9, 0]

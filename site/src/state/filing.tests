@@ -1,7 +1,8 @@
 import json
-import test_tabs { css, open_blank_tab, open_tab }
+import test_tabs { BrowserTab, css, open_blank_tab, open_tab }
 import ../helpers {
-  answer, answered, exact_tray, notebook_of, open_after, read_notebook, tray_numbers, whole_game,
+  answer, answered, exact_tray, notebook_of, open_after, open_tray, open_with_notebook,
+  read_notebook, tray_numbers, whole_game,
 }
 
 with test_tabs
@@ -86,4 +87,61 @@ test "a notebook that couldn't be saved is saved with the tray's next change" {
   tab.click("Start a new tray")
   tab.reload()
   expect tray_numbers(tab) == ["1"]
+}
+
+fn ask_to_clear(tab: BrowserTab) {
+  tab.click("Notebook")
+  tab.click("Clear notebook")
+}
+
+test "clearing asks first, keeps the tray without filing it again, and restarts the numbers" {
+  tab = open_tray(answered(Tray(7), whole_game))
+  ask_to_clear(tab)
+  tab.click("Cancel")
+  expect tab.texts(css("tbody td:first-child")) == ["1"]
+
+  tab.click("Clear notebook")
+  tab.click("Clear it")
+  expect tab.is_visible("Finish a tray to start your notebook.")
+  tab.reload()
+  expect tab.texts(css(".report dd")) == ["2", "6", "4", "1.9"]
+  expect read_notebook(tab, ".blank") == ["Finish a tray to start your notebook."]
+  expect tray_numbers(open_tab("/")) == []
+
+  tab.click("Try these suspects again")
+  expect tab.is_visible("A new tray replaces this one and its results.")
+  tab.click("Start a new tray")
+  for _ in 0..12 {
+    answer(tab, 10)
+    tab.click(css(".controls > button"))
+  }
+
+  expect tray_numbers(tab) == ["1"]
+  expect read_notebook(tab, "td:last-child") == [tab.texts(css(".report dd"))[3]]
+}
+
+test "nothing is cleared if another tab files a tray while the player is being asked" {
+  tab = open_with_notebook([exact_tray(8)], answered(Tray(7), whole_game[..11]))
+  ask_to_clear(tab)
+  if each(false, true) {
+    answer(open_tab("/"), 7)
+  } else {
+    newer = notebook_of([exact_tray(8), answered(Tray(7), whole_game)])
+    tab.store(:unsent, "notebook", json.encode(newer), is_heard: false)
+  }
+
+  tab.click("Clear it")
+  expect tab.is_visible("Another tab has filed a tray, so nothing was cleared.")
+  expect tab.texts(css("tbody td:first-child")) == ["2", "1"]
+  tab.reload()
+  expect tray_numbers(tab) == ["2", "1"]
+}
+
+test "an answer in another tab that files nothing doesn't stop the clearing" {
+  tab = open_with_notebook([exact_tray(8)], Tray(7))
+  other = open_tab("/")
+  ask_to_clear(tab)
+  answer(other, 7)
+  tab.click("Clear it")
+  expect tray_numbers(other) == [] and tab.count(css(".toast")) == 0
 }

@@ -47,6 +47,10 @@ h2 {
   color: var(--primary-text);
 }
 
+.clear {
+  justify-self: end;
+}
+
 @media (width < 560px), (height < 500px) {
   .notebook {
     width: 100vw;

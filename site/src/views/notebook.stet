@@ -32,6 +32,9 @@ view OpenNotebook(on.close) {
       </hgroup>
       <Tallies tallies={filing.tallies}/>
       if not @is_blank { <History entries={filing.book.entries()}/> }
+      <button class="clear" disabled={@is_blank} on.click={await filing.clear()}>
+        <Icon name={icons.eraser}/>"Clear notebook"
+      </button>
     </div>
   </dialog.Dialog>
 }

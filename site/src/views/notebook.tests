@@ -22,6 +22,25 @@ test "the game's keys do nothing while the notebook is open, and closing it leav
   expect tray_numbers(tab) == []
 }
 
+test "the game's keys still do nothing once the button that had the focus has been disabled" {
+  set_time_limit(120s)
+  tab = open_with_notebook([exact_tray(8)], Tray(7))
+  tab.type(tumbler, "13")
+  tab.click("Notebook")
+  if each(false, true) {
+    tab.click("Clear notebook")
+    tab.click("Clear it")
+  } else {
+    tab.focus("Clear notebook")
+    tab.store(:unsent, "notebook", none)
+  }
+
+  wait(1s)
+  for key in ["left", "enter"] { tab.press(key) }
+  tab.press("escape")
+  expect tab.texts(css(".step")) == ["Step ?", "Step 13"]
+}
+
 test "the list has the newest tray first, with each one's own suspects and totals" {
   unusual = answered(Tray(8, lineup: :unusual), [1; 12])
   tab = open_with_notebook([exact_tray(9), unusual], answered(Tray(7), whole_game))
