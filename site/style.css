@@ -57,6 +57,7 @@ main > .alert {
   position: sticky;
   top: 0;
   z-index: 1;
+  display: block;
 }
 
 .eyebrow {
@@ -105,9 +106,18 @@ main > .alert {
     --above-bench: 75px;
   }
 
+  main:has(> .alert p + p) {
+    --above-bench: 83px;
+  }
+
   main > .alert {
     padding-block: 2px;
     font-size: 0.85rem;
+  }
+
+  main > .alert:has(p + p) {
+    font-size: 0.75rem;
+    line-height: 1.1;
   }
 
   .masthead {

@@ -3,6 +3,7 @@ import icons { Icon }
 import site
 import widgets/dialog
 import widgets/toasts
+import ./state/filing
 import ./state/game
 import ./state/keys
 import ./views/findings { Findings }
@@ -29,14 +30,7 @@ view Page() {
         <Icon name={icons.rotate_ccw}/><span class="wide-only">"Start over"</span>
       </button>
     </header>
-    if game.stand_in is some(stand_in) {
-      <p class="alert warning" role="alert">
-        match stand_in {
-          :new_tray => "Your saved tray couldn't be read, so this is a new one."
-          :earlier_tray => "Your saved tray couldn't be read, so this is an earlier one."
-        }
-      </p>
-    }
+    if game.stand_in is not none or filing.was_lost { <LostSaves/> }
     if game.shown is some(shown) {
       <Workbench shown={shown}/>
     } else {
@@ -47,4 +41,18 @@ view Page() {
     <dialog.ConfirmDialog/>
     <toasts.ToastList/>
   </main>
+}
+
+view LostSaves() {
+  <div class="alert warning" role="alert">
+    if game.stand_in is some(stand_in) {
+      <p>
+        match stand_in {
+          :new_tray => "Your saved tray couldn't be read, so this is a new one."
+          :earlier_tray => "Your saved tray couldn't be read, so this is an earlier one."
+        }
+      </p>
+    }
+    if filing.was_lost { <p>"Your notebook couldn't be read, so this is a new one."</p> }
+  </div>
 }

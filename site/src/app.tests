@@ -327,10 +327,14 @@ test "a phone held sideways shows both pebbles and the controls, before and afte
 test "a phone held sideways also has room to say that the save couldn't be read" {
   set_time_limit(120s)
   (tab, width, height) = open_sideways()
-  tab.store(:unsent, "tray", "gravel")
-  tab.reload()
-  expect_whole_bench(tab, width, height)
-  expect tab.bounding_box(css(".alert")).y >= 0
+  for key in ["tray", "notebook"] {
+    tab.store(:unsent, key, "gravel")
+    tab.reload()
+    expect_whole_bench(tab, width, height)
+    expect tab.bounding_box(css(".alert")).y >= 0
+  }
+
+  expect tab.count(css(".alert p")) == 2
 }
 
 test "the grit labels don't touch, however wide the window is" {

@@ -1,17 +1,40 @@
 // The saved notebook. It has a slot of its own, so that it and the tray can't spoil each other.
+import json
 import storage
 import widgets/dialog
 import widgets/toasts
 import ../rules/notebook { Notebook }
 import ../rules/tray { Tray }
 
-live saved = storage.slot("notebook", Notebook(), area: :unsent)
+const save_key = "notebook"
+
+live saved = storage.slot(save_key, Notebook(), area: :unsent)
 pub live book = @saved.value
 pub live tallies = @book.tallies()
 
+// A page that has already read the notebook keeps its copy if the save is spoiled.
+live is_standing_in = @saved.is_unreadable and @saved.found is none
+
+// A full tray goes into the new notebook as the page opens, and the player still has to be told.
+var has_filed_in_stand_in = false
+pub live was_lost = @is_standing_in or @has_filed_in_stand_in
+
 // The game calls this at each change to the tray, so a save that failed is tried again then.
 pub fn file(tray: Tray) {
-  if @book.is_missing(tray) or @saved.has_failed { @saved.change(it => it.file(tray)) }
+  if not @book.is_missing(tray) and not @saved.has_failed { return }
+  if @is_standing_in { @has_filed_in_stand_in = true }
+  @saved.change(it => it.file(tray))
+}
+
+// Once the player has played on, an unreadable notebook is saved over, and its message goes.
+pub fn accept_loss() {
+  @has_filed_in_stand_in = false
+  @saved.read_again()
+  if not @saved.is_unreadable { return }
+
+  // A slot doesn't write a value that hasn't changed, so this does what its next save would.
+  _ = Storage.set(:unsent, "{save_key}.unread", Storage.get(:unsent, save_key))
+  _ = Storage.set(:unsent, save_key, json.encode(@book))
 }
 
 pub fn clear() {

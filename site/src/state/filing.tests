@@ -1,7 +1,7 @@
 import json
 import test_tabs { BrowserTab, css, open_blank_tab, open_tab }
 import ../helpers {
-  answer, answered, exact_tray, notebook_of, open_after, open_tray, open_with_notebook,
+  answer, answered, brief, exact_tray, notebook_of, open_after, open_tray, open_with_notebook,
   read_notebook, tray_numbers, whole_game,
 }
 
@@ -80,11 +80,14 @@ test "a notebook that couldn't be saved is saved with the tray's next change" {
   tab = open_after(whole_game[..11])
   tab.set_storage_full(true)
   answer(tab, 7)
+  tab.click("Start over")
+  tab.click("Start a new tray")
+  answer(tab, 9)
+  tab.click("On to round 2")
   expect tray_numbers(tab) == ["1"]
 
   tab.set_storage_full(false)
-  tab.click("Start over")
-  tab.click("Start a new tray")
+  answer(tab, 9)
   tab.reload()
   expect tray_numbers(tab) == ["1"]
 }
@@ -95,6 +98,7 @@ fn ask_to_clear(tab: BrowserTab) {
 }
 
 test "clearing asks first, keeps the tray without filing it again, and restarts the numbers" {
+  set_time_limit(120s)
   tab = open_tray(answered(Tray(7), whole_game))
   ask_to_clear(tab)
   tab.click("Cancel")
@@ -121,6 +125,7 @@ test "clearing asks first, keeps the tray without filing it again, and restarts 
 }
 
 test "nothing is cleared if another tab files a tray while the player is being asked" {
+  set_time_limit(120s)
   tab = open_with_notebook([exact_tray(8)], answered(Tray(7), whole_game[..11]))
   ask_to_clear(tab)
   if each(false, true) {
@@ -144,4 +149,70 @@ test "an answer in another tab that files nothing doesn't stop the clearing" {
   answer(other, 7)
   tab.click("Clear it")
   expect tray_numbers(other) == [] and tab.count(css(".toast")) == 0
+}
+
+const lost_notebook = "Your notebook couldn't be read, so this is a new one."
+const lost_tray = "Your saved tray couldn't be read, so this is a new one."
+
+test "an unreadable notebook doesn't cost the tray, nor an unreadable tray the notebook" {
+  (spoiled, round, notices, listed): (List<Text>, Int, List<Text>, List<Text>) = each(
+    (["notebook"], 5, [lost_notebook], []),
+    (["tray"], 1, [lost_tray], ["2", "1"]),
+    (["tray", "notebook"], 1, [lost_tray, lost_notebook], []),
+  )
+
+  tab = open_with_notebook([exact_tray(8), exact_tray(9)], answered(Tray(7), whole_game[..4]))
+  for key in spoiled { tab.store(:unsent, key, "gravel") }
+  tab.reload()
+  expect brief(tab)[0] == "Round {round} of 12" and tab.texts(css(".alert p")) == notices
+  expect tray_numbers(tab) == listed
+
+  answer(tab, 9)
+  expect tab.count(css(".alert")) == 0
+  tab.reload()
+  expect tab.count(css(".alert")) == 0 and tray_numbers(tab) == listed
+  for key in spoiled { expect tab.stored(:unsent, "{key}.unread") == "gravel" }
+}
+
+test "a full tray starts the new notebook, and the page still says that the old one was lost" {
+  tab = open_with_notebook([exact_tray(8)], answered(Tray(7), whole_game))
+  tab.store(:unsent, "notebook", "gravel")
+  tab.reload()
+  expect tab.texts(css(".alert")) == [lost_notebook] and tray_numbers(tab) == ["1"]
+
+  tab.click("Try these suspects again")
+  tab.click("Start a new tray")
+  expect tab.is_visible(lost_notebook)
+  answer(tab, 9)
+  expect not tab.is_visible(lost_notebook) and tray_numbers(tab) == ["1"]
+}
+
+test "a notebook that's spoiled while the page is open is saved again from the page's copy" {
+  tab = open_with_notebook([exact_tray(8)], answered(Tray(7), whole_game[..11]))
+  tab.store(:unsent, "notebook", "gravel", is_heard: each(false, true))
+  expect not tab.is_visible(lost_notebook)
+  answer(tab, 7)
+  expect not tab.is_visible(lost_notebook)
+  tab.reload()
+  expect tray_numbers(tab) == ["2", "1"]
+}
+
+test "an earlier version's tray isn't filed again when it stands in for an unreadable one" {
+  tab = open_tab("/")
+  tab.store(:local, "tray", json.encode(exact_tray(7)), is_heard: false)
+  tab.reload()
+  tab.store(:unsent, "tray", json.encode(exact_tray(8)), is_heard: false)
+  tab.reload()
+  expect tray_numbers(tab) == ["2", "1"]
+
+  is_cleared = each(false, true)
+  if is_cleared {
+    ask_to_clear(tab)
+    tab.click("Clear it")
+  }
+
+  tab.store(:unsent, "tray", "gravel")
+  tab.reload()
+  expect tab.is_visible("Your saved tray couldn't be read, so this is an earlier one.")
+  expect tray_numbers(tab).size == if is_cleared { 0 } else { 2 }
 }

@@ -76,6 +76,7 @@ fn call_match() {
   attempt = changed.call_match() else return
   @saved.change(it => it.record(attempt))
   @revealed = changed
+  filing.accept_loss()
   follow_tray()
 }
 
