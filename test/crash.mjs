@@ -1,9 +1,11 @@
 #!/usr/bin/env node
-// Kills Chromium in the middle of a tray, and expects to find the answers when it starts again.
+// Kills Chromium in the middle of a tray and at its end, and expects to find the answers and the
+// notebook when it starts again.
+import assert from "node:assert/strict";
 import { setTimeout as sleep } from "node:timers/promises";
 import { withChromium } from "./chromium.mjs";
+import { click, finishTray, listedTrays, readRound, readRows } from "./playing.mjs";
 
-const readRound = () => document.querySelector(".brief .eyebrow")?.textContent;
 const readTray = () => [...document.querySelectorAll(".tray strong")].map((it) => it.textContent);
 
 // A read waits for the writes before it, so after this a slow disk has nothing left to finish.
@@ -17,7 +19,14 @@ async function waitForDatabases() {
   }
 }
 
-let results;
+async function crash(chromium, tab) {
+  // Chromium keeps a change to local storage off the disk for five seconds or more.
+  await sleep(3000);
+  await tab.ask(waitForDatabases);
+  await chromium.crash();
+}
+
+let results, listed;
 
 await withChromium(async (chromium) => {
   const tab = await chromium.openTab();
@@ -25,15 +34,28 @@ await withChromium(async (chromium) => {
   await tab.press("ArrowRight", "Enter", "Enter", "ArrowLeft", "Enter", "Enter");
   await tab.expectSoon(readRound, "Round 3 of 12");
   results = await tab.ask(readTray);
-
-  // Chromium keeps a change to local storage off the disk for five seconds or more.
-  await sleep(3000);
-  await tab.ask(waitForDatabases);
-  await chromium.crash();
+  await crash(chromium, tab);
 });
 
 await withChromium(async (chromium) => {
   const tab = await chromium.openTab();
   await tab.expectSoon(readTray, results);
   await tab.expectSoon(readRound, "Round 3 of 12");
+
+  for (const button of ["Start over", "Try these suspects again"]) {
+    await click(tab, button, "Start a new tray");
+    await tab.expectSoon(readRound, "Round 1 of 12");
+    await finishTray(tab);
+  }
+
+  [results, listed] = [await tab.ask(readTray), await listedTrays(tab)];
+  assert.equal(listed.length, 2);
+  await crash(chromium, tab);
+});
+
+await withChromium(async (chromium) => {
+  const tab = await chromium.openTab();
+  await tab.expectSoon(readTray, results);
+  await click(tab, "Notebook");
+  await tab.expectSoon(readRows, listed);
 });
