@@ -33,6 +33,10 @@ view Help(on.close) {
       <p>
         "Turn the pebbles, and run the tumbler until their finishes seem equal. Then both get the same shape, color and light. Most rounds change just one thing, so the tray can tell what fooled you."
       </p>
+      <p>
+        "One tray is only a hint, so each full one is filed in your " <strong>"Notebook"</strong>
+        ", which adds up the newest 30. It takes four pairs of trials to judge a suspect, so try the same suspects again to learn what really fools you."
+      </p>
       <shortcuts.Sheet commands={keys.commands} class="wide-only"/>
       <button class="primary" on.click={on.close()}>"Back to the pebbles"</button>
     </div>

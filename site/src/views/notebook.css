@@ -33,6 +33,7 @@ header {
 }
 
 hgroup {
+  scroll-margin-top: 80px;
   text-align: center;
 }
 

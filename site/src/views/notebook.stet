@@ -18,6 +18,13 @@ pub view NotebookButton() {
 view OpenNotebook(on.close) {
   live is_blank = filing.book.trays.is_empty()
 
+  fn clear() {
+    await filing.clear()
+
+    // On a phone, the button is far below the words that say that the notebook is empty.
+    if @is_blank { Window.scroll_into_view("notebook-headline") }
+  }
+
   <dialog.Dialog class="notebook" aria-labelledby="notebook-title" on.close={on.close()}>
     <header>
       <span class="eyebrow" id="notebook-title" tabindex="-1" autofocus>"Your notebook"</span>
@@ -26,13 +33,13 @@ view OpenNotebook(on.close) {
       </button>
     </header>
     <div class="pages">
-      <hgroup>
+      <hgroup id="notebook-headline">
         <h2>{conclusions.notebook_headline(filing.tallies)}</h2>
         if @is_blank { <p class="blank">"Finish a tray to start your notebook."</p> }
       </hgroup>
       <Tallies tallies={filing.tallies}/>
       if not @is_blank { <History entries={filing.book.entries()}/> }
-      <button class="clear" disabled={@is_blank} on.click={await filing.clear()}>
+      <button class="clear" disabled={@is_blank} on.click={await clear()}>
         <Icon name={icons.eraser}/>"Clear notebook"
       </button>
     </div>

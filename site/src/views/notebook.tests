@@ -85,4 +85,15 @@ test "a full notebook fits the window's width, and can be closed from its far en
     expect tab.bounding_box(css("tbody tr:last-child")).y < F64(height)
     expect 0 <= tab.bounding_box("Close").y < 60
   }
+
+  tab.resize(320, 560)
+  tab.click("Clear notebook")
+  tab.click("Clear it")
+  expect 60 < tab.bounding_box(css(".blank")).y < 500
+}
+
+test "the help explains the notebook" {
+  tab = open_after([])
+  tab.click("How to play")
+  expect tab.has_text(css(".help"), "filed in your Notebook, which adds up the newest 30.")
 }

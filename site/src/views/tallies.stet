@@ -19,13 +19,15 @@ pub view Tallies(tallies: List<Tally>) {
           </div>
           <SuspectPebble suspect={found.suspect}/>
         </header>
-        <Pulls found={found} reach={reach}/>
+        if not found.gaps.is_empty() { <Pulls found={found} reach={reach}/> }
       </article>
     }
   </section>
-  <p class="key">
-    "Each dot is a pair of trials, oldest first, and shows how many steps of polish the suspect passed for or hid. The gold line is their average, and the band is its margin. With four pairs or more, a suspect is blamed when its line reaches a dashed one, at a step and a half, and its band is clear of zero."
-  </p>
+  if tallies.any(found => not found.gaps.is_empty()) {
+    <p class="key">
+      "Each dot is a pair of trials, oldest first, and shows how many steps of polish the suspect passed for or hid. The gold line is their average, and the band is its margin. With four pairs or more, a suspect is blamed when its line reaches a dashed one, at a step and a half, and its band is clear of zero."
+    </p>
+  }
 }
 
 const chart_height = 120.0
