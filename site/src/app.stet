@@ -53,6 +53,8 @@ view LostSaves() {
         }
       </p>
     }
-    if filing.was_lost { <p>"Your notebook couldn't be read, so this is a new one."</p> }
+    if filing.was_lost {
+      <p>"Your notebook couldn't be read, so this is a new one."</p>
+    }
   </div>
 }

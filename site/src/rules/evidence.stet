@@ -49,7 +49,40 @@ fn pairs_for(attempts: [Attempt], suspect: Suspect) -> List<Pair> {
 pub type Gap = Int where 2 * (first_step - last_step) <= it <= 2 * (last_step - first_step)
 
 pub fn gaps(attempts: [Attempt], suspect: Suspect) -> List<Gap> {
-  pairs_for(attempts, suspect).map(pair => pair.on_reference - pair.on_yours)
+  spec yours = attempts.filter(it => it.round.kind == :trial(suspect, :yours))
+  spec reference = attempts.filter(it => it.round.kind == :trial(suspect, :reference))
+  claim result.size == min(yours.size, reference.size)
+  claim every i, gap in result {
+    gap
+      == (reference[i].answer - reference[i].round.target)
+        - (yours[i].answer - yours[i].round.target)
+  }
+
+  // Each gap takes a wrong answer of its own.
+  claim result.count(gap => gap != 0) <= wrong_answers(attempts)
+
+  found: List<Gap> = pairs_for(attempts, suspect).map(pair => pair.on_reference - pair.on_yours)
+  proof gaps_take_misses(found, yours, reference)
+  proof trials_share_no_answer(attempts, suspect)
+  found
+}
+
+proof fn gaps_take_misses(found: [Gap], yours: [Attempt], reference: [Attempt]) {
+  require found.size <= yours.size, found.size <= reference.size
+  require every i, gap in found { gap == reference[i].miss() - yours[i].miss() }
+  claim found.count(gap => gap != 0) <= wrong_answers(yours) + wrong_answers(reference)
+
+  if found.size > 0 { gaps_take_misses(found[1..], yours[1..], reference[1..]) }
+}
+
+proof fn trials_share_no_answer(attempts: [Attempt], suspect: Suspect) {
+  claim wrong_answers(attempts.filter(it => it.round.kind == :trial(suspect, :yours)))
+      + wrong_answers(attempts.filter(it => it.round.kind == :trial(suspect, :reference)))
+    <= wrong_answers(attempts)
+
+  if attempts.size > 0 {
+    trials_share_no_answer(attempts[..attempts.size - 1], suspect)
+  }
 }
 
 fn weigh(suspect: Suspect, pairs: [Pair]) -> Finding {
@@ -194,7 +227,7 @@ pub spec fn Finding.forgives_a_slip(self, attempts: [Attempt]) -> Bool {
   }
 }
 
-spec fn wrong_answers(attempts: [Attempt]) -> Int {
+pub spec fn wrong_answers(attempts: [Attempt]) -> Int {
   attempts.count(it => it.answer != it.round.target)
 }
 

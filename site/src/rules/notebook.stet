@@ -1,5 +1,6 @@
 // The notebook keeps finished trays, so that their trials can be added up.
 import json { Json }
+import ./evidence
 import ./rounds { Suspect }
 import ./tally { Tally }
 import ./tray { Tray }
@@ -88,5 +89,29 @@ pub fn Notebook.entries(self) -> List<Entry> {
 }
 
 pub fn Notebook.tallies(self) -> List<Tally> {
+  claim result.map(found => found.suspect) == Suspect.all
+  claim every found in result {
+    found.gaps == @trays.flat_map(tray => evidence.gaps(tray.attempts, found.suspect))
+  }
+
   Suspect.all.map(suspect => tally.tally(@trays, suspect))
+}
+
+// One slip, however large, among otherwise exact answers never gets a suspect blamed.
+pub proof fn one_slip_blames_nothing(book: Notebook, card: Int) {
+  require 0 <= card < 6
+  require book.trays.sum(tray => evidence.wrong_answers(tray.attempts)) <= 1
+  claim not book.tallies()[card].is_blamed()
+
+  tally.gaps_take_wrong_answers(book.trays, Suspect.all[card])
+}
+
+// A verdict depends on its suspect's finished pairs alone, and not on the trays' other rounds,
+// their numbers, or any tray that's gone.
+pub proof fn only_kept_pairs_have_a_say(one: Notebook, other: Notebook, card: Int) {
+  require 0 <= card < 6
+  require one.trays.flat_map(tray => evidence.gaps(tray.attempts, Suspect.all[card]))
+    == other.trays.flat_map(tray => evidence.gaps(tray.attempts, Suspect.all[card]))
+
+  claim one.tallies()[card].verdict() == other.tallies()[card].verdict()
 }

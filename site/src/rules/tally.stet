@@ -17,6 +17,9 @@ pub type Verdict = needs_more(pairs: Int) | passes_for_shine | hides_shine | see
 pub data Tally { key suspect: Suspect, gaps: List<Gap> }
 
 pub fn tally(trays: [Tray], suspect: Suspect) -> Tally {
+  claim result.suspect == suspect
+  claim result.gaps == trays.flat_map(tray => evidence.gaps(tray.attempts, suspect))
+
   Tally { suspect, gaps: trays.flat_map(tray => evidence.gaps(tray.attempts, suspect)) }
 }
 
@@ -30,10 +33,30 @@ fn Tally.scatter(self) -> Int {
 // Compares the margin with `size` / 2n, by squaring both and multiplying out their divisors. The
 // result is positive if the margin is the smaller.
 fn Tally.lead_over_margin(self, size: Int) -> Int {
+  claim if @gaps.size > 0 and size >= 0 { (result > 0) == margin_is_under(@gaps, size) }
+
+  spec (n, sum) = (@gaps.size, @gaps.sum(gap => Int(gap)))
+  spec scatter = n * @gaps.sum(gap => Int(gap) * gap) - sum * sum
+  proof squares_expand(@gaps, n, sum)
+  prove squares_about(@gaps, n, sum) == n * scatter
+  proof scaling_keeps_order(n, 9 * scatter, size * size * (n - 1))
+  proof scaling_keeps_order(n, scatter, 0)
   size * size * (@gaps.size - 1) - 9 * @scatter()
 }
 
 pub fn Tally.verdict(self) -> Verdict {
+  spec n = @gaps.size
+  spec sum = @gaps.sum(gap => Int(gap))
+  spec is_telling = sum.abs() >= 3 * n and margin_is_under(@gaps, sum.abs())
+  claim if n < 4 { result == :needs_more(4 - n) } else { result is not :needs_more(_) }
+  claim (result == :passes_for_shine) == (n >= 4 and is_telling and sum > 0)
+  claim (result == :hides_shine) == (n >= 4 and is_telling and sum < 0)
+  claim (result == :seen_past) == (n >= 4 and margin_is_under(@gaps, 3 * n - sum.abs()))
+
+  // One pair, however far it pulls, is never enough for blame.
+  claim if result is :passes_for_shine | :hides_shine { @gaps.count(gap => gap != 0) >= 2 }
+
+  proof one_gap_is_all_scatter(@gaps)
   if @gaps.size < pairs_needed { return :needs_more(pairs_needed - @gaps.size) }
 
   // Over 2n, these are the average's size and how far that falls short of a step and a half.
@@ -44,6 +67,45 @@ pub fn Tally.verdict(self) -> Verdict {
   }
 
   if shortfall > 0 and @lead_over_margin(shortfall) > 0 { :seen_past } else { :unsettled }
+}
+
+// Whether the margin is under `limit` / 2n. Each pull is (n × gap - sum) / 2n from the average.
+spec fn margin_is_under(gaps: [Gap], limit: Int) -> Bool {
+  (n, sum) = (gaps.size, gaps.sum(gap => Int(gap)))
+  limit > 0 and 9 * squares_about(gaps, n, sum) < limit * limit * (n - 1) * n
+}
+
+spec fn squares_about(gaps: [Gap], scale: Int, center: Int) -> Int {
+  gaps.sum(gap => (scale * gap - center) * (scale * gap - center))
+}
+
+proof fn squares_expand(gaps: [Gap], scale: Int, center: Int) {
+  claim squares_about(gaps, scale, center) >= 0
+  claim squares_about(gaps, scale, center)
+    == scale * scale * gaps.sum(gap => Int(gap) * gap)
+      - 2 * scale * center * gaps.sum(gap => Int(gap))
+      + gaps.size * center * center
+
+  if gaps.size > 0 { squares_expand(gaps[..gaps.size - 1], scale, center) }
+}
+
+proof fn scaling_keeps_order(scale: Int, low: Int, high: Int) {
+  claim if scale > 0 { (low < high) == (scale * low < scale * high) }
+}
+
+proof fn one_gap_is_all_scatter(gaps: [Gap]) {
+  spec sum = gaps.sum(gap => Int(gap))
+  claim if gaps.count(gap => gap != 0) == 0 { sum == 0 }
+  claim if gaps.count(gap => gap != 0) <= 1 { gaps.sum(gap => Int(gap) * gap) == sum * sum }
+
+  if gaps.size > 0 { one_gap_is_all_scatter(gaps[..gaps.size - 1]) }
+}
+
+pub proof fn gaps_take_wrong_answers(trays: [Tray], suspect: Suspect) {
+  claim trays.flat_map(tray => evidence.gaps(tray.attempts, suspect)).count(gap => gap != 0)
+    <= trays.sum(tray => evidence.wrong_answers(tray.attempts))
+
+  if trays.size > 0 { gaps_take_wrong_answers(trays[..trays.size - 1], suspect) }
 }
 
 pub fn Tally.is_blamed(self) -> Bool { @verdict() is :passes_for_shine | :hides_shine }
