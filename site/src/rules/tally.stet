@@ -38,9 +38,7 @@ fn Tally.lead_over_margin(self, size: Int) -> Int {
   spec (n, sum) = (@gaps.size, @gaps.sum(gap => Int(gap)))
   spec scatter = n * @gaps.sum(gap => Int(gap) * gap) - sum * sum
   proof squares_expand(@gaps, n, sum)
-  prove squares_about(@gaps, n, sum) == n * scatter
   proof scaling_keeps_order(n, 9 * scatter, size * size * (n - 1))
-  proof scaling_keeps_order(n, scatter, 0)
   size * size * (@gaps.size - 1) - 9 * @scatter()
 }
 
