@@ -19,7 +19,7 @@ A tray has twelve rounds. In three everything differs, and in one nothing does. 
 
 If a suspect passes for shine, you'll stop early when your pebble wears it, and overpolish when the reference does. It's blamed if it pulled you by a step and a half on average, and each of its finished pairs of trials pulled that same way. So one slip in a full tray of otherwise exact answers blames nothing. Still, so few trials give a hint, and not a measurement: someone whose answers are off at random by about two steps has a suspect blamed in 47% of their trays, and in 4% if they're off by about one.
 
-Your answers are saved in the browser until you start a new tray. Pick a pebble in the tray to see its round again.
+Your answers are saved in the browser until you start a new tray, and a full tray's stay in the notebook. Pick a pebble in the tray to see its round again.
 
 ## The notebook
 
@@ -36,7 +36,7 @@ One slip among otherwise exact answers never gets a suspect blamed. Chance seldo
 
 **Clear notebook** asks first, empties it and restarts the numbers. The current tray stays, and isn't filed again. If another tab files a tray while you're being asked, nothing is cleared, and the page says so.
 
-A notebook that can't be read starts afresh, and the page says so. That doesn't cost you your tray, and an unreadable tray doesn't cost you your notebook.
+A notebook that can't be read starts afresh, and the page says so until you've answered a round. That doesn't cost you your tray, and an unreadable tray doesn't cost you your notebook. If the tray is full, it becomes the new notebook's tray 1, and a reload then ends the message too. A page that's already open when the save is spoiled keeps its own copy, and saves that at your next answer.
 
 ## The rules that it keeps
 
@@ -49,6 +49,9 @@ A notebook that can't be read starts afresh, and the page says so. That doesn't 
 | Both pebbles are then shown alike. | An answer leaves them with the same shape, color and light, with yours at the step that you chose. Tumbling changes neither the look nor the answer. Putting a difference back changes just that factor, to what it was in the round, and neither the step nor the answer. | The animation, and what's drawn when it ends. |
 | No round comes twice. | For every seed, a tray that's played from new never offers a round that it has had. A tray takes an answer only to its next round, leaves earlier answers alone, and records once an answer that's sent twice in a row. Each plan has three mixed rounds, a control and four mirrored pairs of trials. The retrial goes to one of the tray's own suspects, and no other is stronger. | That a suspect's strength is its average pull, and that the retrial stays with one suspect for both rounds. |
 | Verdicts are fair. | A suspect has a verdict once it's been tried on both pebbles, and not before. With as many trials on each, it's blamed, the right way round, exactly when your answers to them were pulled by a step and a half on average, and every pair was pulled that way. Once it's been retried, one wrong answer can't get it blamed. Half a pair changes nothing, and nor does a round that isn't one of that suspect's trials. Blame always has two answers behind it, one on each pebble, whose misses are three steps or more apart. A planned pair's matches are closer than that. | That one slip in a full tray of exact answers blames nothing, which also needs the slip's suspect to be the one that's retried. How often chance is blamed. That nothing is blamed if your answers depend only on the start and the match, and rise by at most two steps for each of the match's. The totals, the amount that a card gives, the charts and the wording. |
+| Every finished tray is filed exactly once. | The notebook takes a tray exactly when it has twelve answers and its seed has never been filed, even if that tray has since been cleared or dropped. It gets the next number, and only the oldest of 30 makes way. Clearing empties the notebook and restarts the numbers, or changes nothing if it has filed a tray that the copy it's shown hadn't. | That the page offers it every full tray, through reloads, second looks, other tabs, a failed save and a crash. That clearing shows it the copy that you were asked about. That a new tray gets a seed that hasn't been filed. |
+| The notebook's verdicts depend only on the finished pairs of its kept trays. | A card's pairs are those of each kept tray in turn, each made of one trial on each pebble from that tray. Notebooks with the same pairs for a suspect give it the same verdict, and that verdict is exactly the one that the four rules above give. | The average and the margin that a card shows, its drawing, the list, the chart, the headline and the wording. How often chance is blamed. |
+| One slip never gets a suspect blamed in the notebook. | If at most one answer in the kept trays is wrong, by however much, no suspect is blamed. | That the headline and the report name only suspects that are blamed. |
 
 The proofs stop at the rules and at what the studio draws from. None covers the vars or the views, or says anything about a call that panics or never ends.
 
@@ -56,7 +59,9 @@ A saved tray is checked as it's read. If it has over twelve answers, has a round
 
 It's proved that `Tray.replace` gives up only the tray that it's told to. That it's told the one that you were asked about is only tested.
 
-Saving, playing in two tabs, the keys, which way a key or a drag turns the pebbles, and the layout are only tested. The scripts in test/ try the built site with a worker that fails to load, a browser that's killed, a drag whose end goes unheard, a high-contrast theme and other keyboard layouts, and look for any sign of the reference's step.
+A browser has no lock on its storage, so if two tabs save the tray or the notebook within a few milliseconds, one change may be lost.
+
+Saving, playing in two tabs, the keys, which way a key or a drag turns the pebbles, and the layout are only tested. The scripts in test/ try the built site with a worker that fails to load, a browser that's killed, a tab that's frozen, a drag whose end goes unheard, a high-contrast theme and other keyboard layouts, and look for any sign of the reference's step.
 
 ## Choices
 
@@ -67,7 +72,9 @@ Saving, playing in two tabs, the keys, which way a key or a drag turns the pebbl
 - Hindi's vowel signs count as letters, so those keys go by their place too. A key that types punctuation doesn't, so on a Hebrew layout W, which types an apostrophe, does nothing.
 - On a phone held sideways, the words shrink and each pebble's labels move beside it, so that the whole bench fits.
 - The page is dark in any theme but a high-contrast one, so that the theme doesn't change how glossy the stones look.
-- It uses Stet's look, icons, dialog, toasts and shortcuts. It leaves out extra/data_table, since the results are a tray of pictures and three small charts, with nothing to sort or filter. It leaves out tabs and tooltips, since there's one screen and its results are written out.
+- The notebook knows a tray by its seed, and remembers every seed that it has filed, even after it's cleared. That takes about 11 bytes a tray, and stops an old tray in another tab, or in an earlier version's save, from being filed again.
+- An empty notebook still shows its headline and its six cards.
+- It uses Stet's look, icons, dialog, toasts and shortcuts, and extra/data_table for the notebook's list. It leaves out tabs and tooltips, since the game and the notebook are each one screen, and their results are written out.
 
 ## The code
 
