@@ -21,6 +21,16 @@ If a suspect passes for shine, you'll stop early when your pebble wears it, and 
 
 Your answers are saved in the browser until you start a new tray, and a full tray's stay in the notebook. Pick a pebble in the tray to see its round again.
 
+## Sending a friend your tray
+
+**Copy results** ends with "Try my tray: " and a link. That's the page's address, up to any `?` or `#`, and then an ending such as `#tray=usual-7`. The word is `usual` for bumps, dark color and cloudy light, or `unusual` for the other three, and the number is the tray's seed, from 0 to 4294967295. A link carries nothing of your answers or your notebook.
+
+Opening one starts that tray at round 1, even in a tab that's already on the page. It has the same pebbles, starts and matches, but its retrial goes to the player's own strongest suspect. If the current tray has any answers, the page asks first, and Cancel keeps it. Either way the ending leaves the address, so a reload carries on.
+
+From then on it's a tray like any other. So if you finish a link that you've played before, or your own, the notebook files that as another tray.
+
+If anything else follows `#tray=`, the page says "That link isn't a tray.", drops the ending and changes nothing else. Other endings are ignored.
+
 ## The notebook
 
 **Notebook** adds your trays up. A tray is filed once, at its twelfth answer, or when the page opens on a full one that hasn't been filed. Trays are numbered from 1, and only the newest 30 are kept and counted. The notebook lists them, charts their average miss, and has a card for each of the six suspects. It's saved as the tray is, and open tabs share it. The game's keys do nothing while it's open.
