@@ -84,7 +84,7 @@ Saving, playing in two tabs, the keys, which way a key or a drag turns the pebbl
 - The page is dark in any theme but a high-contrast one, so that the theme doesn't change how glossy the stones look.
 - The notebook knows a tray by its seed, and remembers every seed that it has filed, even after it's cleared. That takes about 11 bytes a tray, and stops an old tray in another tab, or in an earlier version's save, from being filed again.
 - An empty notebook still shows its headline and its six cards.
-- It uses Stet's look, icons, dialog, toasts and shortcuts, and extra/data_table for the notebook's list. It leaves out tabs and tooltips, since the game and the notebook are each one screen, and their results are written out.
+- It uses Stet's look, icons, dialog, toasts and shortcuts. The notebook's list is a plain table, since extra/data_table brings an opt-out from the checks on markup, even with rows of the page's own, and package.stet now refuses opt-outs. It also leaves out tabs and tooltips, since the game and the notebook are each one screen, and their results are written out.
 
 ## The code
 

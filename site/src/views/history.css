@@ -70,6 +70,39 @@ h3 {
   display: none;
 }
 
+th {
+  height: var(--control-height);
+  padding-block: 0;
+  line-height: 1.4;
+  vertical-align: middle;
+}
+
+td {
+  height: calc(var(--control-height) + 10px);
+  padding-block: 4px;
+  line-height: 1.3;
+  vertical-align: middle;
+}
+
+/* The highlight reaches a little past the table's edges. */
+@media (hover: hover) {
+  tbody tr:hover {
+    --highlight: color-mix(in srgb, var(--foreground) 3%, transparent);
+    background: var(--highlight);
+    box-shadow: -10px 0 var(--highlight), 10px 0 var(--highlight);
+  }
+}
+
+@media (width >= 560px) {
+  th {
+    white-space: nowrap;
+  }
+
+  .suspects {
+    padding-inline-start: 48px;
+  }
+}
+
 @media (width >= 960px) {
   .history {
     grid-template-columns: minmax(0, 2fr) minmax(0, 3fr);
@@ -83,18 +116,12 @@ h3 {
 
 /* All four columns fit on a phone, so that the trays can be compared down the page. */
 @media (width < 560px) {
-  .history :global(table) {
+  table {
     font-size: 0.85rem;
   }
 
-  .history :global(th),
-  .history :global(th *) {
-    white-space: normal;
-  }
-
-  .history :global(th),
-  .history :global(td) {
-    min-width: 0;
+  th,
+  td {
     padding-inline: 6px;
   }
 }

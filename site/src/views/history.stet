@@ -1,38 +1,35 @@
 // The notebook's trays, as a chart and a list.
-import fields
-import extra/data_table { Query }
 import ../rules/notebook { Entry }
 
-data Line { number: Int, suspects: Text, exact_matches: Int, average_miss: Text }
-
-Line is fields.Fields
-
-fn line_for(entry: Entry) -> Line {
-  [first, second, third] = entry.tray.lineup.suspects
-  Line {
-    number: entry.number,
-    suspects: "{first.label}, {second.noun} and {third.noun}",
-    exact_matches: entry.tray.exact_matches(),
-    average_miss: entry.tray.average_miss().to_fixed(1),
-  }
-}
-
+// This table is a plain one, since extra/data_table brings an opt-out from the checks on markup.
 pub view History(entries: List<Entry>) {
-  live columns = [
-    data_table.column("number", "Tray", sortable: false),
-    data_table.column("suspects", "Suspects", sortable: false, cell_class: "wrap"),
-    data_table.column("exact_matches", "Exact matches", sortable: false),
-    data_table.column("average_miss", "Average miss", sortable: false, numeric: true),
-  ]
-
-  live lines = entries.reversed().map(line_for)
-  live one_page = Query { page_size: notebook.capacity }
-  live table = data_table.table(@lines, line => "{line.number}", @columns, @one_page)
-
   <section class="history" aria-label="Your trays">
     <Misses entries={entries}/>
-    <data_table.Table table={@table} label="Your trays, newest first" cards={false}/>
+    <table aria-label="Your trays, newest first">
+      <thead>
+        <tr>
+          <th scope="col" class="number">"Tray"</th>
+          <th scope="col" class="suspects">"Suspects"</th>
+          <th scope="col" class="number">"Exact matches"</th>
+          <th scope="col" class="number">"Average miss"</th>
+        </tr>
+      </thead>
+      <tbody>
+        for entry in entries.reversed() { <Line entry={entry}/> }
+      </tbody>
+    </table>
   </section>
+}
+
+view Line(entry: Entry) {
+  [first, second, third] = entry.tray.lineup.suspects
+
+  <tr>
+    <td class="number">"{entry.number}"</td>
+    <td class="suspects">"{first.label}, {second.noun} and {third.noun}"</td>
+    <td class="number">"{entry.tray.exact_matches()}"</td>
+    <td class="number">{entry.tray.average_miss().to_fixed(1)}</td>
+  </tr>
 }
 
 // A bar for each tray, with the oldest on the left.
