@@ -50,7 +50,25 @@ test "nothing is cleared if a tray has been filed unseen, even if there are as m
 
 test "a new tray never gets the seed of one that's been filed" {
   book = notebook_of([7, 8, 4294967295].map(seed => exact_tray(seed)))
-  expect [u32(6), 7, 4294967295].map(drawn => book.unused_seed(drawn)) == [6, 9, 0]
+  expect [u32(6), 7, 4294967295].map(drawn => book.unused_id(drawn)) == [6, 9, 0]
+}
+
+test "a seed that's played again is filed again, once each time, whatever its answers" {
+  lineup = each(Lineup.usual, :unusual)
+  var book = notebook_of([answered(Tray(7), whole_game)])
+  for seed in [u32(7), 7, 8] {
+    replay = answered(book.fresh_tray(seed, lineup), whole_game)
+    book.file(replay)
+    book.file(replay)
+  }
+
+  expect numbers_and_seeds(book) == [(1, 7), (2, 7), (3, 7), (4, 8)]
+  expect json.try_decode<Notebook>(json.encode(book)) == book
+}
+
+test "a seed that hasn't been filed gives the tray that earlier versions would have saved" {
+  expect json.encode(notebook_of([exact_tray(8)]).fresh_tray(7, :usual))
+    == `{"seed":7,"lineup":"usual","attempts":[]}`
 }
 
 test "a notebook reads back as it was saved" {

@@ -10,16 +10,20 @@ pub type Tray {
   pub readonly seed: u32,
   pub readonly lineup: Lineup,
   pub readonly attempts: List<Attempt>,
+  replay_id: u32? = none,
 }
   claim @attempts.size <= well_count
 
 pub Tray is Json
 
-pub fn Tray.new(seed: u32, lineup: Lineup = :usual) -> Tray {
+pub fn Tray.new(seed: u32, lineup: Lineup = :usual, replay_id: u32? = none) -> Tray {
   claim result.attempts.is_empty() and result.follows_plan()
 
-  Tray { seed, lineup, attempts: [] }
+  Tray { seed, lineup, attempts: [], replay_id }
 }
+
+// The notebook knows a tray by this. It's the seed, unless a link has brought that back.
+pub fn Tray.id(self) -> u32 { @replay_id else @seed }
 
 // This isn't one of the type's claims, or a change to the plan would make saved trays unreadable.
 pub spec fn Tray.follows_plan(self) -> Bool {
@@ -66,7 +70,7 @@ pub fn Tray.next_round(self) -> Round? {
 pub fn Tray.record(edit self, attempt: Attempt) {
   claim @attempts == old @attempts or @attempts == old @attempts + [attempt]
   claim (@attempts.size > old @attempts.size) == (old @next_round() == attempt.round)
-  claim @seed == old @seed and @lineup == old @lineup
+  claim @seed == old @seed and @lineup == old @lineup and @id() == old @id()
   claim if old @follows_plan() { @follows_plan() }
 
   // An answer that's sent twice is recorded once.

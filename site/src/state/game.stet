@@ -9,7 +9,7 @@ import ../rules/plan { Lineup }
 import ../rules/tray { Tray }
 import ./filing
 
-fn new_seed() -> u32 { filing.book.unused_seed(u32(Random.below(1 << 32))) }
+fn new_seed() -> u32 { filing.book.unused_id(u32(Random.below(1 << 32))) }
 
 // Earlier versions of the page saved the tray here.
 var older_save = Storage.get(:local, "tray")
