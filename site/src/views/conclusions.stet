@@ -1,5 +1,6 @@
 // What the page says about a tray's findings, and about the notebook's.
 import ../rules/evidence { Finding, Verdict }
+import ../rules/links
 import ../rules/tally { Tally }
 import ../rules/tray { Tray }
 
@@ -84,16 +85,17 @@ fn dot(miss: Int) -> Str {
   if miss > 0 { "🟠" } else if miss < 0 { "🔵" } else { "🟢" }
 }
 
-// This is for pasting into a message.
-pub fn summary(results: Tray, tallies: [Tally]) -> Text {
-  text = """
+// This is for pasting into a message. `address` is the page's own.
+pub fn summary(results: Tray, tallies: [Tally], address: Str) -> Text {
+  var text = """
     How Polished Is That Pebble?
     {results.attempts.map(attempt => dot(attempt.miss())).join("")}
     {results.exact_matches()} exact, and {results.average_miss().to_fixed(1)} steps off on average.
     “{headline(results.findings())}”
     """
 
-  if notebook_line(tallies) is some(line) { "{text}\n{line}" } else { text }
+  if notebook_line(tallies) is some(line) { text.add("\n{line}") }
+  "{text}\nTry my tray: {links.link_to(results, address)}"
 }
 
 expect listed(["bumps"]) == "bumps" and listed(["a", "b", "c"]) == "a, b and c"

@@ -1,4 +1,5 @@
 // The summary that takes the bench's place once the tray is full.
+import browser
 import icons { Icon }
 import widgets/toasts
 import ../rules/tray { Tray }
@@ -7,7 +8,7 @@ import ../state/game
 import ./conclusions
 
 fn copy_summary(results: Tray) {
-  if await Clipboard.write(conclusions.summary(results, filing.tallies)) {
+  if await Clipboard.write(conclusions.summary(results, filing.tallies, window.location.href)) {
     toasts.show("Your results are copied.", kind: :success)
   } else {
     toasts.show("This browser wouldn't copy them.", kind: :error)

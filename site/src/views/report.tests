@@ -1,12 +1,14 @@
 import json
 import test_tabs { css, open_tab }
 import ../helpers {
-  answer, answered, brief, exact_tray, open_after, open_tray, open_with_notebook, pulled_tray,
-  tray_numbers, tumbler, whole_game,
+  answer, answered, brief, exact_tray, notebook_of, open_after, open_tray, open_with_notebook,
+  pulled_tray, tray_numbers, tumbler, whole_game,
 }
 import ../rules/plan { Lineup }
 
 with test_tabs
+
+const page = "https://page.test/"
 
 test "a whole game ends in a report of what fooled the player" {
   tab = open_after([])
@@ -25,6 +27,7 @@ test "a whole game ends in a report of what fooled the player" {
     "🟢🟠🔵🟠🔵🔵🟠🟠🟠🟠🔵🟢",
     "2 exact, and 1.9 steps off on average.",
     "“{headline}”",
+    "Try my tray: {page}#tray=usual-7",
   ]
 
   tab.click(css(".tray li:nth-child(5) button"))
@@ -105,7 +108,17 @@ test "the report and the copied results quote the notebook once it blames someth
   expect tab.texts(css(".report h2")) == [headline] and tab.texts(css(".from-notebook")) == quoted
   tab.click("Copy results")
   copied = (tab.copied() else "").lines()
-  expect copied[3] == "“{headline}”" and copied[4..].join("\n") == quoted.join("\n")
+  expect copied[3] == "“{headline}”"
+    and copied[4..].join("\n") == (quoted + ["Try my tray: {page}#tray=usual-2"]).join("\n")
+}
+
+test "the copied link is the same whatever the answers, the notebook and the address's end" {
+  answers = each(whole_game, [1; 12])
+  book = notebook_of(if each(false, true) { [exact_tray(7)] } else { [] })
+  tab = open_with_notebook(book.trays, answered(book.fresh_tray(7, :unusual), answers))
+  tab.visit(each("/", "/?from=me#hello"))
+  tab.click("Copy results")
+  expect (tab.copied() else "").lines().last() == "Try my tray: {page}#tray=unusual-7"
 }
 
 test "starting over asks first, and then clears the bench in every tab" {
