@@ -3,6 +3,7 @@ import icons { Icon }
 import site
 import widgets/dialog
 import widgets/toasts
+import ./state/address
 import ./state/filing
 import ./state/game
 import ./state/keys
@@ -16,6 +17,8 @@ import ./views/workbench { Workbench }
 const config = site.Config { base: "./", wasm: ["site/src/render/studio"] }
 
 view Page() {
+  task open_links { await address.watch() }
+
   <main class="dark" on.keydown={keys.press_on_page(event)}>
     <header class="masthead">
       <h1>"How " <em>"Polished"</em> " Is That Pebble?"</h1>

@@ -4,6 +4,7 @@ import storage
 import widgets/dialog
 import widgets/toasts
 import ../rules/notebook { Notebook }
+import ../rules/plan { Lineup }
 import ../rules/tray { Tray }
 
 const save_key = "notebook"
@@ -24,6 +25,12 @@ pub fn file(tray: Tray) {
   if not @book.is_missing(tray) and not @saved.has_failed { return }
   if @is_standing_in { @has_filed_in_stand_in = true }
   @saved.change(it => it.file(tray))
+}
+
+// This goes by the newest save, since another tab may have just filed a tray with the same seed.
+pub fn fresh_tray(seed: u32, lineup: Lineup) -> Tray {
+  @saved.read_again()
+  @book.fresh_tray(seed, lineup)
 }
 
 // Once the player has played on, an unreadable notebook is saved over, and its message goes.

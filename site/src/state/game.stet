@@ -97,18 +97,35 @@ pub fn review(position: Int) { @revealed = Bench.revealing(@results.attempts[pos
 
 pub fn start_tray(lineup: Lineup) {
   unwanted = @results
+  if await agrees_to_give_up(unwanted) { replace_tray(unwanted, Tray(new_seed(), lineup: lineup)) }
+}
+
+pub fn start_linked_tray(seed: u32, lineup: Lineup) {
+  // A link may wake a tab that hasn't yet heard what the others have saved.
+  @saved.read_again()
+  follow_tray()
+
+  unwanted = @results
+  if unwanted.attempts.is_empty() or await agrees_to_give_up(unwanted) {
+    replace_tray(unwanted, filing.fresh_tray(seed, lineup))
+  }
+}
+
+fn agrees_to_give_up(unwanted: Tray) -> Bool {
   detail = if filing.book.trays.has(unwanted) {
     "This one's results stay in your notebook."
   } else {
     "A new tray replaces this one and its results."
   }
 
-  if not await dialog.confirm("Start a new tray?", detail: detail, accept: "Start a new tray") {
-    return
-  }
+  await dialog.confirm("Start a new tray?", detail: detail, accept: "Start a new tray")
+}
 
-  fresh = Tray(new_seed(), lineup: lineup)
-  if not @saved.change(it => it.replace(unwanted, fresh)) {
+fn replace_tray(unwanted: Tray, fresh: Tray) {
+  if @saved.change(it => it.replace(unwanted, fresh)) {
+    // A link may bring the very round that's on the bench.
+    @unanswered = none
+  } else {
     toasts.show("Another tab has changed the tray, so it's been kept.")
   }
 

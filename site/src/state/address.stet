@@ -1,0 +1,30 @@
+// Opens the tray that a link in the page's address names.
+import browser
+import widgets/toasts
+import ../rules/links
+import ../rules/plan { Lineup }
+import ./game
+
+// Going to a link declines any open question. "hashchange" comes after that, so ours is spared.
+pub fn watch() {
+  loop {
+    follow(window.location.href)
+    await Window.wait_for(["hashchange"])
+  }
+}
+
+fn follow(address: Str) {
+  match links.ending_of(address) {
+    :tray(seed, lineup) => open_tray(seed, lineup)
+    :not_a_tray => toasts.show("That link isn't a tray.", kind: :error)
+    :other => return
+  }
+
+  window.history.replace_state(window.history.state, "", address.cut('#').0)
+}
+
+action open_tray(seed: u32, lineup: Lineup) {
+  restart if running
+
+  await game.start_linked_tray(seed, lineup)
+}

@@ -1,0 +1,182 @@
+import json
+import test_tabs { BrowserTab, css, open_blank_tab, open_tab, wait }
+import ../helpers {
+  answer, answered, brief, exact_tray, notebook_of, open_after, open_with_notebook, read_notebook,
+  tray_numbers, tumbler, whole_game,
+}
+import ../rules/tray { Tray }
+
+with test_tabs
+
+const question = "Start a new tray?"
+const refusal = "That link isn't a tray."
+
+fn open_link(ending: Str, browser: Str = "tab") -> BrowserTab {
+  tab = open_blank_tab(browser: browser)
+  tab.set_frame_rate(4)
+  tab.visit("/{ending}")
+  tab
+}
+
+// Goes to the link in the same tab, or opens it in a new one.
+fn follow_link(tab: BrowserTab, ending: Str) -> BrowserTab {
+  if each(false, true) { return open_link(ending) }
+  tab.visit("/{ending}")
+  tab
+}
+
+fn play(tab: BrowserTab, answers: [Int]) {
+  for step in answers {
+    answer(tab, step)
+    tab.click(css(".controls > button"))
+  }
+}
+
+fn outcomes(tab: BrowserTab) -> List<Text> { tab.texts(css(".tray strong")) }
+
+fn retrial(tab: BrowserTab) -> List<Text> {
+  tab.texts(css(".tray small"))[9..11].map(words => words.words().list().join(" "))
+}
+
+test "a friend gets my pebbles from the link that I copied, and a retrial of their own" {
+  mine = open_after(whole_game)
+  mine.click("Copy results")
+  ending = (mine.copied() else "").cut('#').1 else panic("no link was copied")
+
+  friend = open_link("#{ending}", browser: "friend")
+  expect not friend.is_visible(question) and friend.address() == "/"
+  expect brief(friend)[0] == "Round 1 of 12" and friend.texts(css(".step")) == ["Step ?", "Step 1"]
+
+  play(friend, [16, 11, 10, 7, 12, 16, 8, 10, 15, 7, 7, 7])
+  expect outcomes(friend) == List.filled(12, "Exact")
+  expect retrial(friend) == ["Bumps on reference", "Bumps on yours"]
+  expect retrial(mine) == ["Dark color on reference", "Dark color on yours"]
+  expect read_notebook(friend, "td") == ["1", "Bumps, dark color and cloudy light", "12", "0.0"]
+}
+
+test "a linked tray carries on after a reload" {
+  tab = open_link("#tray=unusual-4294967295")
+  play(tab, [5, 9, 7])
+  tab.reload()
+  expect outcomes(tab) == ["Exact", "Exact", "Exact"] and not tab.is_visible(question)
+  expect brief(tab) == [
+    "Round 4 of 12",
+    "Only the shape differs",
+    "The suspect is facets, on the reference. Can you see past it?",
+  ]
+  expect tab.texts(css(".step")) == ["Step ?", "Step 20"]
+}
+
+test "a link asks before it replaces any answers, and Cancel keeps them" {
+  first = open_after([16, 11])
+  other = open_tab("/")
+  tab = follow_link(first, "#tray=usual-0")
+  expect tab.is_visible(question)
+    and tab.is_visible("A new tray replaces this one and its results.")
+  tab.click("Cancel")
+  expect tab.address() == "/"
+  if each(false, true) { tab.reload() }
+  expect brief(tab)[0] == "Round 3 of 12" and not tab.is_visible(question)
+
+  tab.visit("/#tray=usual-0")
+  tab.click("Start a new tray")
+  expect brief(tab)[0] == "Round 1 of 12" and brief(other)[0] == "Round 1 of 12"
+  answer(tab, 9)
+  expect outcomes(other) == ["Exact"] and tab.address() == "/"
+}
+
+test "a full tray stays in the notebook, and the linked one joins it" {
+  tab = follow_link(open_after(whole_game), "#tray=usual-0")
+  expect tab.is_visible("This one's results stay in your notebook.")
+  tab.click("Start a new tray")
+  play(tab, [9, 6, 10, 8, 15, 16, 8, 16, 16, 15, 13, 6])
+  expect read_notebook(tab, "td:is(:first-child, :last-child)") == ["2", "0.0", "1", "1.9"]
+}
+
+test "a link that isn't a tray is refused and dropped, and changes nothing" {
+  tab = open_after([16, 11])
+  tab.type(tumbler, "6")
+  name = each("", "usual", "shiny-8", "usual--8", "usual-8.5", "usual-8-9", "usual-4294967296")
+  tab.visit("/#tray={name}")
+  expect tab.is_visible(refusal) and not tab.is_visible(question) and tab.address() == "/"
+  expect brief(tab)[0] == "Round 3 of 12" and tab.value(tumbler) == "6"
+  expect open_link("#tray={name}").is_visible(refusal)
+}
+
+test "any other ending is left alone" {
+  tab = follow_link(open_after([16, 11]), "#hello")
+  expect tab.count(css(".toast, dialog")) == 0 and tab.address() == "/#hello"
+  expect brief(tab)[0] == "Round 3 of 12"
+}
+
+test "only the ending leaves the address" {
+  query = each("?from=a%20b&c", `?a\b`)
+  expect open_link("{query}#tray={each("usual-7", "shiny")}").address() == "/{query}"
+}
+
+test "Back and Forward don't open a link again" {
+  tab = open_after([])
+  tab.visit("/#tray=usual-0")
+  play(tab, [9])
+  tab.back()
+  tab.forward()
+  expect outcomes(tab) == ["Exact"] and not tab.is_visible(question)
+}
+
+test "a link to the tray that's open starts it again" {
+  tab = open_after([])
+  tab.type(tumbler, "13")
+  tab.visit("/#tray=usual-7")
+  expect tab.texts(css(".step")) == ["Step ?", "Step 1"] and not tab.is_visible(question)
+
+  answer(tab, 13)
+  tab.visit("/#tray=usual-7")
+  tab.click("Start a new tray")
+  expect tab.texts(css(".step")) == ["Step ?", "Step 1"] and outcomes(tab) == []
+}
+
+test "a link to a seed that's been filed is filed as another tray, once" {
+  set_time_limit(120s)
+  tab = open_after(whole_game)
+  tab.visit("/#tray={each("usual", "unusual")}-7")
+  tab.click("Start a new tray")
+  play(tab, whole_game[..6])
+  tab.reload()
+  play(tab, whole_game[6..])
+  tab.reload()
+  expect tray_numbers(tab) == ["2", "1"] and tray_numbers(open_tab("/")) == ["2", "1"]
+}
+
+test "it's filed even if this tab hadn't heard that the seed was" {
+  tab = open_after([])
+  tab.store(:unsent, "notebook", json.encode(notebook_of([exact_tray(0)])), is_heard: false)
+  tab.visit("/#tray=usual-0")
+  play(tab, whole_game)
+  expect tray_numbers(tab) == ["2", "1"]
+}
+
+test "a link asks about answers that this tab hadn't heard of" {
+  tab = open_after([])
+  tab.store(:unsent, "tray", json.encode(answered(Tray(7), [16])), is_heard: false)
+  tab.visit("/#tray=usual-0")
+  tab.click("Cancel")
+  expect outcomes(tab) == ["Exact"]
+}
+
+test "a link keeps an answer that another tab gives while the player is being asked" {
+  tab = open_after([16, 11])
+  tab.visit("/#tray=usual-0")
+  answer(open_tab("/"), 10)
+  tab.click("Start a new tray")
+  expect tab.is_visible("Another tab has changed the tray, so it's been kept.")
+  expect outcomes(tab) == ["Exact", "Exact", "Exact"]
+}
+
+test "a link takes the place of a question that's already open" {
+  tab = open_after([16, 11])
+  if each(false, true) { tab.click("Start over") } else { tab.visit("/#tray=unusual-7") }
+  tab.visit("/#tray=usual-0")
+  tab.click("Start a new tray")
+  answer(tab, 9)
+  expect outcomes(tab) == ["Exact"] and not tab.is_visible(question)
+}
