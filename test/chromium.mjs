@@ -13,6 +13,7 @@ const types = {
   ".html": "text/html",
   ".css": "text/css",
   ".js": "text/javascript",
+  ".svg": "image/svg+xml",
   ".wasm": "application/wasm",
 };
 
@@ -53,7 +54,7 @@ export async function withChromium(steps) {
   }
 
   try {
-    await steps({ openTab: () => openTab(send), crash });
+    await steps({ openTab: (path = "") => openTab(send, path), crash });
   } finally {
     chromium.stdio[3].end(); // Chromium tidies up and quits when its DevTools pipe ends.
     await closed;
@@ -78,8 +79,8 @@ function connect(chromium, closed) {
   };
 }
 
-async function openTab(send) {
-  const url = `http://127.0.0.1:${server.address().port}/`;
+async function openTab(send, path) {
+  const url = `http://127.0.0.1:${server.address().port}/${path}`;
   const { targetId } = await send("Target.createTarget", { url });
   const { sessionId } = await send("Target.attachToTarget", { targetId, flatten: true });
 

@@ -1,6 +1,6 @@
 #!/usr/bin/env node
 // Kills Chromium in the middle of a tray and at its end, and expects to find the answers and the
-// notebook when it starts again.
+// notebook when it starts again, even if it's a link to a tray that starts it.
 import assert from "node:assert/strict";
 import { setTimeout as sleep } from "node:timers/promises";
 import { withChromium } from "./chromium.mjs";
@@ -17,6 +17,19 @@ async function waitForDatabases() {
       await answerTo(database.transaction(store).objectStore(store).count());
     }
   }
+}
+
+// Keeps the page's copies of its saves from being read for a while, as a slow disk would.
+async function holdUpCopies(milliseconds) {
+  const { name } = (await indexedDB.databases()).find((it) => it.name.includes("unsent"));
+  const opening = indexedDB.open(name);
+  await new Promise((done) => (opening.onsuccess = done));
+  const [store] = opening.result.objectStoreNames;
+  const held = opening.result.transaction(store, "readwrite").objectStore(store);
+  const end = Date.now() + milliseconds;
+  const keepBusy = () => Date.now() < end && (held.count().onsuccess = keepBusy);
+  keepBusy();
+  return true;
 }
 
 async function crash(chromium, tab) {
@@ -58,4 +71,28 @@ await withChromium(async (chromium) => {
   await tab.expectSoon(readTray, results);
   await click(tab, "Notebook");
   await tab.expectSoon(readRows, listed);
+});
+
+// The answers that a crash took come back a moment after the page opens, and a link has to wait.
+await withChromium(async (chromium) => {
+  const tab = await chromium.openTab();
+  await click(tab, "Start over", "Start a new tray");
+  await tab.expectSoon(readRound, "Round 1 of 12");
+});
+
+await withChromium(async (chromium) => {
+  const tab = await chromium.openTab();
+  await click(tab, "Advance", "They match", "On to round 2");
+  results = await tab.ask(readTray);
+  await crash(chromium, tab);
+});
+
+await withChromium(async (chromium) => {
+  const bystander = await chromium.openTab("icon.svg");
+  await bystander.expectSoon(() => location.pathname, "/icon.svg");
+  assert.ok(await bystander.ask(holdUpCopies, 5000));
+
+  const tab = await chromium.openTab("#tray=usual-0");
+  await click(tab, "Cancel");
+  await tab.expectSoon(readTray, results);
 });

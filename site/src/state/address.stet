@@ -8,10 +8,15 @@ import ./game
 // Going to a link declines any open question. "hashchange" comes after that, so ours is spared.
 pub fn watch() {
   loop {
+    if links.ending_of(window.location.href) is :tray(..) { await wait_for_saves() }
     follow(window.location.href)
     await Window.wait_for(["hashchange"])
   }
 }
+
+// Answers that a crash took are put back a moment after the page opens, and a link mustn't take the
+// tray for an empty one meanwhile. A read of any file waits for that, as test/crash.mjs checks.
+fn wait_for_saves() { _ = await Storage.get_file("none") }
 
 fn follow(address: Str) {
   match links.ending_of(address) {
