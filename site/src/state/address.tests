@@ -1,8 +1,8 @@
 import json
 import test_tabs { BrowserTab, css, open_blank_tab, open_tab, wait }
 import ../helpers {
-  answer, answered, brief, exact_tray, notebook_of, open_after, open_with_notebook, read_notebook,
-  tray_numbers, tumbler, whole_game,
+  answer, answered, brief, exact_tray, notebook_of, open_after, read_notebook, tray_numbers,
+  tumbler, whole_game,
 }
 import ../rules/tray { Tray }
 
@@ -179,4 +179,35 @@ test "a link takes the place of a question that's already open" {
   tab.click("Start a new tray")
   answer(tab, 9)
   expect outcomes(tab) == ["Exact"] and not tab.is_visible(question)
+}
+
+test "a link asks about answers that are only in this tab's memory" {
+  tab = open_after([])
+  is_full = each(false, true)
+  tab.set_storage_full(is_full)
+  answer(tab, 16)
+  if not is_full { tab.store(:unsent, "tray", "gravel", is_heard: false) }
+  tab.visit("/#tray=usual-0")
+  tab.click("Cancel")
+  expect outcomes(tab) == ["Exact"]
+}
+
+test "a link works when nothing can be saved, and doesn't cost the notebook its unsaved tray" {
+  tab = open_after(whole_game[..11])
+  tab.set_storage_full(true)
+  answer(tab, 7)
+  tab.visit("/#tray=usual-7")
+  tab.click("Start a new tray")
+  play(tab, whole_game)
+  expect tray_numbers(tab) == ["2", "1"]
+}
+
+test "a link doesn't hide that the saved tray couldn't be read" {
+  first = open_after([16])
+  first.store(:unsent, "tray", "gravel")
+  first.close()
+  tab = open_link("#tray=usual-0")
+  expect tab.texts(css(".alert")) == ["Your saved tray couldn't be read, so this is a new one."]
+  answer(tab, 9)
+  expect outcomes(tab) == ["Exact"] and tab.count(css(".alert")) == 0
 }

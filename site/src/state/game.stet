@@ -27,7 +27,11 @@ pub type StandIn = new_tray | earlier_tray
 // What's being played in place of a save that can't be read, until that's been saved over.
 pub live stand_in = find_stand_in()
 
+// A link saves over it as the page opens, and the player still has to be told.
+var has_linked_over_stand_in = false
+
 fn find_stand_in() -> StandIn? {
+  if @has_linked_over_stand_in { return :new_tray }
   if @saved.found is not none { return none }
   if older_tray() is not none {
     return if @saved.is_unreadable { :earlier_tray } else { none }
@@ -57,6 +61,7 @@ task file_opening_tray { filing.file(@results) }
 // changed it.
 fn follow_tray() {
   filing.file(@results)
+  if not @results.attempts.is_empty() { @has_linked_over_stand_in = false }
   if @unanswered?.round != @results.next_round() { @unanswered = none }
   if position_of_revealed() is none { @revealed = none }
 }
@@ -107,6 +112,7 @@ pub fn start_linked_tray(seed: u32, lineup: Lineup) {
 
   unwanted = @results
   if unwanted.attempts.is_empty() or await agrees_to_give_up(unwanted) {
+    @has_linked_over_stand_in = @stand_in is not none
     replace_tray(unwanted, filing.fresh_tray(seed, lineup))
   }
 }
