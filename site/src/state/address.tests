@@ -211,3 +211,9 @@ test "a link doesn't hide that the saved tray couldn't be read" {
   answer(tab, 9)
   expect outcomes(tab) == ["Exact"] and tab.count(css(".alert")) == 0
 }
+
+test "the help mentions the link" {
+  tab = open_after([])
+  tab.click("How to play")
+  expect tab.has_text(css(".help"), "They end with a link that starts the same tray")
+}

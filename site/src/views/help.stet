@@ -37,6 +37,10 @@ view Help(on.close) {
         "One tray is only a hint, so each full one is filed in your " <strong>"Notebook"</strong>
         ", which adds up the newest 30. It takes four pairs of trials to judge a suspect, so try the same suspects again to learn what really fools you."
       </p>
+      <p>
+        "To compare scores with a friend, finish a tray and press " <strong>"Copy results"</strong>
+        ". They end with a link that starts the same tray, and carries none of your answers."
+      </p>
       <shortcuts.Sheet commands={keys.commands} class="wide-only"/>
       <button class="primary" on.click={on.close()}>"Back to the pebbles"</button>
     </div>
