@@ -1,3 +1,6 @@
+import ../helpers { answered, notebook_of }
+import ./polish { Step }
+
 expect link_to(Tray(4294967295, lineup: :unusual), "https://a.test:81/b/c.html?d=1#e?f")
   == "https://a.test:81/b/c.html#tray=unusual-4294967295"
 
@@ -37,4 +40,19 @@ test "anything else after #tray= isn't a tray" {
 test "other endings have nothing to do with trays" {
   address = each("/", "/#", "/#hello", "/#tray", "/#a#tray=usual-7", "/?tray=usual-7")
   expect ending_of(address) == :other
+}
+
+test "a friend's tray differs from mine only in its retrial, which has the same matches" (
+  seed: u32,
+  lineup: Lineup,
+  my_answers: [Step; 12],
+  their_answers: [Step; 12],
+) {
+  mine = answered(Tray(seed, lineup: lineup), my_answers.map(step => Int(step)))
+  :tray(sent_seed, sent_lineup) = ending_of(link_to(mine, "/")) else panic("it isn't a tray")
+  fresh = notebook_of([mine]).fresh_tray(sent_seed, sent_lineup)
+  for position, theirs in answered(fresh, their_answers.map(step => Int(step))).attempts {
+    round = mine.attempts[position].round
+    expect theirs.round.target == round.target and (theirs.round == round or position is 9 | 10)
+  }
 }
