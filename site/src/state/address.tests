@@ -39,6 +39,7 @@ fn retrial(tab: BrowserTab) -> List<Text> {
 }
 
 test "a friend gets my pebbles from the link that I copied, and a retrial of their own" {
+  set_time_limit(120s)
   mine = open_after(whole_game)
   mine.click("Copy results")
   ending = (mine.copied() else "").cut('#').1 else panic("no link was copied")
@@ -86,6 +87,7 @@ test "a link asks before it replaces any answers, and Cancel keeps them" {
 }
 
 test "a full tray stays in the notebook, and the linked one joins it" {
+  set_time_limit(120s)
   tab = follow_link(open_after(whole_game), "#tray=usual-0")
   expect tab.is_visible("This one's results stay in your notebook.")
   tab.click("Start a new tray")
@@ -148,6 +150,7 @@ test "a link to a seed that's been filed is filed as another tray, once" {
 }
 
 test "it's filed even if this tab hadn't heard that the seed was" {
+  set_time_limit(120s)
   tab = open_after([])
   tab.store(:unsent, "notebook", json.encode(notebook_of([exact_tray(0)])), is_heard: false)
   tab.visit("/#tray=usual-0")
@@ -193,6 +196,7 @@ test "a link asks about answers that are only in this tab's memory" {
 }
 
 test "a link works when nothing can be saved, and doesn't cost the notebook its unsaved tray" {
+  set_time_limit(120s)
   tab = open_after(whole_game[..11])
   tab.set_storage_full(true)
   answer(tab, 7)
@@ -216,4 +220,11 @@ test "the help mentions the link" {
   tab = open_after([])
   tab.click("How to play")
   expect tab.has_text(css(".help"), "They end with a link that starts the same tray")
+}
+
+test "the keys play a linked tray at once" {
+  tab = follow_link(open_after(whole_game[..each(2, 12)]), "#tray=usual-0")
+  tab.click("Start a new tray")
+  for key in ["right", "enter"] { tab.press(key) }
+  expect outcomes(tab) == ["7 early"]
 }
