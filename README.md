@@ -27,7 +27,7 @@ Your answers are saved in the browser until you start a new tray, and a full tra
 
 Opening one starts that tray at round 1, even in a tab that's already on the page. It has the same pebbles, starts and matches, but its retrial goes to the player's own strongest suspect. If the current tray has any answers, the page asks first, and Cancel keeps it. Either way the ending leaves the address, so a reload carries on.
 
-From then on it's a tray like any other. So if you finish a link that you've played before, or your own, the notebook files that as another tray.
+From then on it's a tray like any other. So if you finish a link that you've played before, or your own, the notebook files that as another tray, and counts its pairs although you've seen its matches.
 
 If anything else follows `#tray=`, the page says "That link isn't a tray.", drops the ending and changes nothing else. Other endings are ignored.
 
@@ -59,19 +59,21 @@ A notebook that can't be read starts afresh, and the page says so until you've a
 | Both pebbles are then shown alike. | An answer leaves them with the same shape, color and light, with yours at the step that you chose. Tumbling changes neither the look nor the answer. Putting a difference back changes just that factor, to what it was in the round, and neither the step nor the answer. | The animation, and what's drawn when it ends. |
 | No round comes twice. | For every seed, a tray that's played from new never offers a round that it has had. A tray takes an answer only to its next round, leaves earlier answers alone, and records once an answer that's sent twice in a row. Each plan has three mixed rounds, a control and four mirrored pairs of trials. The retrial goes to one of the tray's own suspects, and no other is stronger. | That a suspect's strength is its average pull, and that the retrial stays with one suspect for both rounds. |
 | Verdicts are fair. | A suspect has a verdict once it's been tried on both pebbles, and not before. With as many trials on each, it's blamed, the right way round, exactly when your answers to them were pulled by a step and a half on average, and every pair was pulled that way. Once it's been retried, one wrong answer can't get it blamed. Half a pair changes nothing, and nor does a round that isn't one of that suspect's trials. Blame always has two answers behind it, one on each pebble, whose misses are three steps or more apart. A planned pair's matches are closer than that. | That one slip in a full tray of exact answers blames nothing, which also needs the slip's suspect to be the one that's retried. How often chance is blamed. That nothing is blamed if your answers depend only on the start and the match, and rise by at most two steps for each of the match's. The totals, the amount that a card gives, the charts and the wording. |
-| Every finished tray is filed exactly once. | The notebook takes a tray exactly when it has twelve answers and its seed has never been filed, even if that tray has since been cleared or dropped. It gets the next number, and only the oldest of 30 makes way. Clearing empties the notebook and restarts the numbers, or changes nothing if it has filed a tray that the copy it's shown hadn't. | That the page offers it every full tray, through reloads, second looks, other tabs, a failed save and a crash. That clearing shows it the copy that you were asked about. That a new tray gets a seed that hasn't been filed. |
+| Every finished tray is filed exactly once. | The notebook takes a tray exactly when it has twelve answers and its id has never been filed, even if that tray has since been cleared or dropped. It gets the next number, and only the oldest of 30 makes way. The tray that it makes for a link has an id that it hasn't filed, even if it has had that seed. Clearing empties the notebook and restarts the numbers, or changes nothing if it has filed a tray that the copy it's shown hadn't. | That the page offers it every full tray, through reloads, second looks, other tabs, a failed save and a crash. That clearing shows it the copy that you were asked about. That the page gives each new tray such an id. |
 | The notebook's verdicts depend only on the finished pairs of its kept trays. | A card's pairs are those of each kept tray in turn, each made of one trial on each pebble from that tray. Notebooks with the same pairs for a suspect give it the same verdict, and that verdict is exactly the one that the four rules above give. | The average and the margin that a card shows, its drawing, the list, the chart, the headline and the wording. How often chance is blamed. |
 | One slip never gets a suspect blamed in the notebook. | If at most one answer in the kept trays is wrong, by however much, no suspect is blamed. | That the headline and the report name only suspects that are blamed. |
+| A link carries only the suspects and the seed. | At any one address, trays with the same suspects and seed have the same link, whatever their answers. It reads back as just those suspects and that seed, and the tray that's made from them has both, and no answers. | That the copied results end with that link, whatever is in the notebook. Its wording, and which endings are refused. That a friend's rounds are yours, apart from the retrial. |
+| Opening a link never costs an answer unless you agree. | A tray is replaced only if it's still exactly the one that the page meant to give up. | That the page asks whenever that one has answers, including those that another tab gave, that couldn't be saved, or that a crash took and are still being put back. |
 
 The proofs stop at the rules and at what the studio draws from. None covers the vars or the views, or says anything about a call that panics or never ends.
 
-A saved tray is checked as it's read. If it has over twelve answers, has a round that breaks the rules for its kind, or can't be read at all, the page starts a fresh one, and says so until you've answered a round. If the browser still has a readable tray from an earlier version of the page, that one opens instead, and the message calls it "an earlier one". It isn't checked against its seed, so one from an earlier plan can be finished, and one that's edited by hand may repeat a round or leave a suspect with no verdict.
+A saved tray is checked as it's read. If it has over twelve answers, has a round that breaks the rules for its kind, or can't be read at all, the page starts a fresh one, and says so until you've answered a round. If the browser still has a readable tray from an earlier version of the page, that one opens instead, and the message calls it "an earlier one". It isn't checked against its seed, so one from an earlier plan can be finished, though its link gives today's rounds for that seed, and one that's edited by hand may repeat a round or leave a suspect with no verdict.
 
 It's proved that `Tray.replace` gives up only the tray that it's told to. That it's told the one that you were asked about is only tested.
 
 A browser has no lock on its storage, so if two tabs save the tray or the notebook within a few milliseconds, one change may be lost.
 
-Saving, playing in two tabs, the keys, which way a key or a drag turns the pebbles, and the layout are only tested. The scripts in test/ try the built site with a worker that fails to load, a browser that's killed, a tab that's frozen, a drag whose end goes unheard, a high-contrast theme and other keyboard layouts, and look for any sign of the reference's step.
+Saving, playing in two tabs, the keys, which way a key or a drag turns the pebbles, and the layout are only tested. The scripts in test/ try the built site with a worker that fails to load, a browser that's killed and then opened by a link, a tab that's frozen, a drag whose end goes unheard, a high-contrast theme and other keyboard layouts, and look for any sign of the reference's step.
 
 ## Choices
 
@@ -82,7 +84,8 @@ Saving, playing in two tabs, the keys, which way a key or a drag turns the pebbl
 - Hindi's vowel signs count as letters, so those keys go by their place too. A key that types punctuation doesn't, so on a Hebrew layout W, which types an apostrophe, does nothing.
 - On a phone held sideways, the words shrink and each pebble's labels move beside it, so that the whole bench fits.
 - The page is dark in any theme but a high-contrast one, so that the theme doesn't change how glossy the stones look.
-- The notebook knows a tray by its seed, and remembers every seed that it has filed, even after it's cleared. That takes about 11 bytes a tray, and stops an old tray in another tab, or in an earlier version's save, from being filed again.
+- The notebook knows a tray by an id, and remembers every id that it has filed, even after it's cleared. That takes about 11 bytes a tray, and stops an old tray in another tab, or in an earlier version's save, from being filed again. The id is the tray's seed, unless a link brings back one that's been filed. The version before links can't read a notebook that has the same seed twice.
+- A link's seed may begin with zeros. Nothing else is let through, not even a capital letter or a percent escape.
 - An empty notebook still shows its headline and its six cards.
 - It uses Stet's look, icons, dialog, toasts and shortcuts. The notebook's list is a plain table, since extra/data_table brings an opt-out from the checks on markup, even with rows of the page's own, and package.stet now refuses opt-outs. It also leaves out tabs and tooltips, since the game and the notebook are each one screen, and their results are written out.
 
