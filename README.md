@@ -50,30 +50,34 @@ A notebook that can't be read starts afresh, and the page says so until you've a
 
 ## The rules that it keeps
 
+The proofs cover the game's rules, and what a pebble is drawn from. They don't cover the page around them: what it hands to those rules, what it shows, and what it saves. Nor do they say anything about a call that panics or never ends. So each rule here has a part that's proved, and a part that's only tested.
+
 | Rule | Proved | Only tested |
 |-|-|-|
-| Equal steps have identical surface properties. | Each point that the studio shades gets the surface of its scene's step, whatever the shape, color, light or pose, and reflects the room with that surface's blur. Each of the 20 steps has less blur, more luster and less pitting than the one before. | The arithmetic from a surface to a pixel: polish adds the same reflection to every color, and brightens the highlight in all 112 looks. That each stage draws its own pebble's look and step, by sampled pixels in every round of both lineups. |
-| The matching step is always within reach. | The tumbler can always be set to the match, and has at least four steps on each side of it. A round starts at one end of the range, never at the match, and however you reach the match you can give it as your answer. | That the slider and the buttons reach every step. |
-| A trial changes only one of shape, color and lighting. | Until the answer, its pebbles differ in the suspect's factor and in neither of the others, and the suspect is on the pebble that the round names. The studio draws a scene from its own shape's carving, and looks up no color or light that isn't in the scene. | That a change of any one factor shows plainly in the picture, and that each suspect looks like its name. That both pebbles share a pose, are about equally sharp as they turn, and keep nothing of the last round's looks. |
-| The reference's step is hidden until you answer. | The bench offers that step for display exactly when the round has been answered, and it then takes no other answer. | That the views show it no other way, since they can still read the round. Every round of both lineups is compared with one that differs only in its match. All of the markup, styles included, is the same at every step of the tumbler, under the help and after a turn. So is every picture but the reference pebble's, with the tumbler at one of the two matches. |
-| Both pebbles are then shown alike. | An answer leaves them with the same shape, color and light, with yours at the step that you chose. Tumbling changes neither the look nor the answer. Putting a difference back changes just that factor, to what it was in the round, and neither the step nor the answer. | The animation, and what's drawn when it ends. |
-| No round comes twice. | For every seed, a tray that's played from new never offers a round that it has had. A tray takes an answer only to its next round, leaves earlier answers alone, and records once an answer that's sent twice in a row. Each plan has three mixed rounds, a control and four mirrored pairs of trials. The retrial goes to one of the tray's own suspects, and no other is stronger. | That a suspect's strength is its average pull, and that the retrial stays with one suspect for both rounds. |
-| Verdicts are fair. | A suspect has a verdict once it's been tried on both pebbles, and not before. With as many trials on each, it's blamed, the right way round, exactly when your answers to them were pulled by a step and a half on average, and every pair was pulled that way. Once it's been retried, one wrong answer can't get it blamed. Half a pair changes nothing, and nor does a round that isn't one of that suspect's trials. Blame always has two answers behind it, one on each pebble, whose misses are three steps or more apart. A planned pair's matches are closer than that. | That one slip in a full tray of exact answers blames nothing, which also needs the slip's suspect to be the one that's retried. How often chance is blamed. That nothing is blamed if your answers depend only on the start and the match, and rise by at most two steps for each of the match's. The totals, the amount that a card gives, the charts and the wording. |
-| Every finished tray is filed exactly once. | The notebook takes a tray exactly when it has twelve answers and its id has never been filed, even if that tray has since been cleared or dropped. It gets the next number, and only the oldest of 30 makes way. The tray that it makes for a link has an id that it hasn't filed, even if it has had that seed. Clearing empties the notebook and restarts the numbers, or changes nothing if it has filed a tray that the copy it's shown hadn't. | That the page offers it every full tray, through reloads, second looks, other tabs, a failed save and a crash. That clearing shows it the copy that you were asked about. That the page gives each new tray such an id. |
-| The notebook's verdicts depend only on the finished pairs of its kept trays. | A card's pairs are those of each kept tray in turn, each made of one trial on each pebble from that tray. Notebooks with the same pairs for a suspect give it the same verdict, and that verdict is exactly the one that the four rules above give. | The average and the margin that a card shows, its drawing, the list, the chart, the headline and the wording. How often chance is blamed. |
+| Equal steps have identical surface properties. | A pebble's surface, and how much it blurs a reflection, depend on its step alone, whatever its shape, color, light or turn. Each of the 20 steps has less blur, more luster and less pitting than the one before. | That each picture on the page is of the right pebble, at the right step. Turning a surface into pixels: polish adds the same reflection to every color, and brightens the highlight in all 112 mixes of shape, color and light. |
+| The matching step is always within reach. | The tumbler can always be set to the match, which has at least four steps on each side of it. A round starts at step 1 or 20, and so never at the match. However you reach the match, you can give it as your answer. | That the slider and the buttons reach every step. |
+| A trial changes only one of shape, color and lighting. | Until you answer, the two pebbles differ in the suspect's shape, color or light, and in neither of the other two. The suspect is on the pebble that the round names. A picture uses no shape, color or light but those that it's asked for. | That the page asks for the round's own, with nothing left from the last round. That the one change shows plainly, and each suspect looks like its name. That both pebbles turn together, and are about equally sharp as they do. |
+| The reference's step is hidden until you answer. | The rules give the page that step to show exactly when you've answered, and the round then takes no other answer. | That the page, which can still read the step, gives it away nowhere but in the reference's picture. The tests compare the markup, styles and pictures of rounds that differ only in their match. |
+| Both pebbles are then shown alike. | Your answer leaves them with the same shape, color and light, and yours at the step that you chose. Tumbling then changes only the step. Putting a difference back changes only that one thing, to what it was in the round. Neither changes your answer. | The animation, and what's drawn when it ends. |
+| No round comes twice in a tray. | This holds for every seed, in a tray that's played from new. A tray takes an answer only to its next round, takes it once, and leaves earlier answers alone. It's planned with three rounds where everything differs, one where nothing does, and four pairs of trials. The last pair retries one of its own suspects, and no other is stronger. | That a suspect's strength is its average pull, and that both rounds of the retrial try the same suspect. |
+| A tray's verdicts are fair. | A suspect gets a verdict once it's been tried on both pebbles, and not before. Only its own finished pairs count. It's blamed, the right way round, exactly when they pulled you by a step and a half on average, and each pulled that way. So blame takes two misses, one on each pebble, that are three steps or more apart, and a pair's matches are closer than that. Once a suspect has been retried, one wrong answer can't get it blamed. | That one slip in a full tray of exact answers blames nothing, which also needs the slip's suspect to be the one that's retried. That nothing is blamed if your answers depend only on the start and the match, and rise by at most two steps for each of the match's. How often chance is blamed. The totals, the amount on a card, the charts and the wording. |
+| Every finished tray is filed exactly once. | Handed a tray, the notebook takes it exactly when it has twelve answers and has never been filed. It gets the next number, and only the oldest of 30 makes way. A tray that's been cleared or dropped still counts as filed. A link's tray is new to the notebook, even if its seed isn't. Clearing empties the notebook and restarts the numbers, or changes nothing if another tray has been filed meanwhile. | That the page hands over every full tray and saves the notebook, through reloads, second looks, other tabs and a crash, and tries again after a failed save. That no other new tray is taken for one that's been filed. That "meanwhile" starts when you're asked. |
+| The notebook's verdicts depend only on the finished pairs of its kept trays. | A card has just those pairs, each made of one trial on each pebble from the same tray. Its verdict is exactly the one that the four rules above give for them. | The average and the margin that a card shows, its drawing, the list, the chart, the headline and the wording. How often chance is blamed. |
 | One slip never gets a suspect blamed in the notebook. | If at most one answer in the kept trays is wrong, by however much, no suspect is blamed. | That the headline and the report name only suspects that are blamed. |
-| A link carries only the suspects and the seed. | At any one address, trays with the same suspects and seed have the same link, whatever their answers. It reads back as just those suspects and that seed, and the tray that's made from them has both, and no answers. | That the copied results end with that link, whatever is in the notebook. Its wording, and which endings are refused. That a friend's rounds are yours, apart from the retrial. |
-| Opening a link never costs an answer unless you agree. | A tray is replaced only if it's still exactly the one that the page meant to give up. | That the page asks whenever that one has answers, including those that another tab gave, that couldn't be saved, or that a crash took and are still being put back. |
+| A link carries only the suspects and the seed. | At any one address, trays with the same suspects and seed have the same link, whatever their answers. It reads back as those suspects and that seed, and the tray that's made from them has no answers. | That the copied results end with that link, whatever is in the notebook, and that opening it starts that tray. The link's wording, and which endings are refused. That a friend's rounds are yours, apart from the retrial. |
+| Opening a link never costs an answer unless you agree. | Only the last step: told to swap one tray for a new one, the rules do so just if that tray is still the current one, with the same answers. | That the page asks before it replaces any answers, heeds Cancel, and gives up only the tray that it asked about. That includes answers that another tab gave, that couldn't be saved, or that a crash took and are still being put back. |
 
-The proofs stop at the rules and at what the studio draws from. None covers the vars or the views, or says anything about a call that panics or never ends.
+Saved work can still be lost in these ways:
 
-A saved tray is checked as it's read. If it has over twelve answers, has a round that breaks the rules for its kind, or can't be read at all, the page starts a fresh one, and says so until you've answered a round. If the browser still has a readable tray from an earlier version of the page, that one opens instead, and the message calls it "an earlier one". It isn't checked against its seed, so one from an earlier plan can be finished, though its link gives today's rounds for that seed, and one that's edited by hand may repeat a round or leave a suspect with no verdict.
+- If two tabs save the tray or the notebook within a few milliseconds, one change may be lost, since a browser has no lock on its storage.
+- If the browser can't save, the page says so. What wasn't saved goes when you reload or close it, even a tray that was said to stay in your notebook.
+- A tab that's still open on the version before links can't read a notebook that has the same seed twice. It saves its own copy over it, without a word, and the replayed tray is lost. So reload such a tab before you replay a link.
 
-It's proved that `Tray.replace` gives up only the tray that it's told to. That it's told the one that you were asked about is only tested.
+A saved tray is checked as it's read. If it has over twelve answers, has a round that breaks the rules for its kind, or can't be read at all, the page starts a fresh one, and says so until you've answered a round. If the browser still has a readable tray from an earlier version of the page, that one opens instead, and the message calls it "an earlier one".
 
-A browser has no lock on its storage, so if two tabs save the tray or the notebook within a few milliseconds, one change may be lost.
+A saved tray isn't checked against its seed. So one that an earlier version began can be finished, though its link may give a friend other rounds. One that's edited by hand may repeat a round, or leave a suspect with no verdict.
 
-Saving, playing in two tabs, the keys, which way a key or a drag turns the pebbles, and the layout are only tested. The scripts in test/ try the built site with a worker that fails to load, a browser that's killed and then opened by a link, a tab that's frozen, a drag whose end goes unheard, a high-contrast theme and other keyboard layouts, and look for any sign of the reference's step.
+Playing in two tabs, the keys, which way a key or a drag turns the pebbles, and the layout are only tested. The scripts in test/ try the built site with a worker that fails to load, a browser that's killed and then opened by a link, a tab that's frozen, a drag whose end goes unheard, a high-contrast theme and other keyboard layouts, and look for any sign of the reference's step.
 
 ## Choices
 
@@ -84,7 +88,7 @@ Saving, playing in two tabs, the keys, which way a key or a drag turns the pebbl
 - Hindi's vowel signs count as letters, so those keys go by their place too. A key that types punctuation doesn't, so on a Hebrew layout W, which types an apostrophe, does nothing.
 - On a phone held sideways, the words shrink and each pebble's labels move beside it, so that the whole bench fits.
 - The page is dark in any theme but a high-contrast one, so that the theme doesn't change how glossy the stones look.
-- The notebook knows a tray by an id, and remembers every id that it has filed, even after it's cleared. That takes about 11 bytes a tray, and stops an old tray in another tab, or in an earlier version's save, from being filed again. The id is the tray's seed, unless a link brings back one that's been filed. The version before links can't read a notebook that has the same seed twice.
+- The notebook knows a tray by an id, and remembers every id that it has filed, even after it's cleared. That takes about 11 bytes a tray, and stops an old tray in another tab, or in an earlier version's save, from being filed again. The id is the tray's seed, unless a link brings back one that's been filed.
 - A link's seed may begin with zeros. Nothing else is let through, not even a capital letter or a percent escape.
 - An empty notebook still shows its headline and its six cards.
 - It uses Stet's look, icons, dialog, toasts and shortcuts. The notebook's list is a plain table, since extra/data_table brings an opt-out from the checks on markup, even with rows of the page's own, and package.stet now refuses opt-outs. It also leaves out tabs and tooltips, since the game and the notebook are each one screen, and their results are written out.
