@@ -4,9 +4,7 @@
 import assert from "node:assert/strict";
 import { setTimeout as sleep } from "node:timers/promises";
 import { withChromium } from "./chromium.mjs";
-import { click, finishTray, listedTrays, readRound, readRows } from "./playing.mjs";
-
-const readTray = () => [...document.querySelectorAll(".tray strong")].map((it) => it.textContent);
+import { click, finishTray, listedTrays, readRound, readRows, readTray } from "./playing.mjs";
 
 // A read waits for the writes before it, so after this a slow disk has nothing left to finish.
 async function waitForDatabases() {

@@ -23,6 +23,39 @@ export async function click(tab, ...labels) {
   }
 }
 
+// The ending leaves the address once the page has opened its tray, or has asked whether to.
+export async function goToLink(tab, ending) {
+  await tab.expectSoon(() => document.querySelector(".tray") !== null, true);
+  await tab.ask((hash) => (location.hash = hash), ending);
+  await tab.expectSoon(() => location.hash, "");
+}
+
+// This runs in the page.
+function setTumbler(step) {
+  const tumbler = document.querySelector("#tumbler");
+  tumbler.value = step;
+  tumbler.dispatchEvent(new Event("input", { bubbles: true }));
+}
+
+// These are for the tray of seed 7. See site/src/helpers.tests.
+export const wholeGame = [16, 14, 9, 8, 8, 14, 9, 13, 18, 9, 4, 7];
+
+// Gives these answers, starting at the round `first`, and goes on from each.
+export async function play(tab, answers, first = 1) {
+  for (const [i, step] of answers.entries()) {
+    const round = first + i;
+    await tab.expectSoon(readRound, `Round ${round} of 12`);
+    await tab.ask(setTumbler, step);
+    await click(tab, "They match", round < 12 ? `On to round ${round + 1}` : "See what fooled you");
+  }
+}
+
+export const readTray = () =>
+  [...document.querySelectorAll(".tray strong")].map((it) => it.textContent);
+
+export const readAlerts = () =>
+  [...document.querySelectorAll("[role=alert]")].map((it) => it.innerText);
+
 // The tumbler starts at one end or the other, so one of the two buttons moves it.
 export async function finishTray(tab) {
   for (let round = 1; round <= 12; round++) {
