@@ -35,6 +35,7 @@ process.on("exit", () => rmSync(profile, { recursive: true }));
 
 export async function withChromium(steps) {
   const flags = ["--headless", "--remote-debugging-pipe", `--user-data-dir=${profile}`];
+  flags.push("--disable-gpu-process-crash-limit"); // Or it quits at its graphics' sixth restart.
   if (process.getuid?.() === 0) flags.push("--no-sandbox"); // Chromium has no sandbox for root.
   const chromium = spawn(process.env.CHROME_PATH ?? "chromium", flags, {
     stdio: ["ignore", "ignore", "pipe", "pipe", "pipe"],
