@@ -21,6 +21,8 @@ If a suspect passes for shine, you'll stop early when your pebble wears it, and 
 
 Your answers are saved in the browser until you start a new tray, and a full tray's stay in the notebook. Pick a pebble in the tray to see its round again.
 
+If the browser's graphics restart, every picture comes back by itself, as it was. If either of the two pebbles isn't back in three seconds, the page says "The pebble couldn't be drawn. Try reloading the page." in its place, until it is.
+
 ## Sending a friend your tray
 
 **Copy results** ends with "Try my tray: " and a link. That's the page's address, up to any `?` or `#`, and then an ending such as `#tray=usual-7`. The word is `usual` for bumps, dark color and cloudy light, or `unusual` for the other three, and the number is the tray's seed, from 0 to 4294967295. A link carries nothing of your answers or your notebook.
@@ -66,6 +68,7 @@ The proofs cover the game's rules, and what a pebble is drawn from. They don't c
 | One slip never gets a suspect blamed in the notebook. | If at most one answer in the kept trays is wrong, by however much, no suspect is blamed. | That the headline and the report name only suspects that are blamed. |
 | A link carries only the suspects and the seed. | At any one address, trays with the same suspects and seed have the same link, whatever their answers. It reads back as those suspects and that seed, and the tray that's made from them has no answers. | That the copied results end with that link, whatever is in the notebook, and that opening it starts that tray. The link's wording, and which endings are refused. That a friend's rounds are yours, apart from the retrial. |
 | Opening a link never costs an answer unless you agree. | Only the last step: told to swap one tray for a new one, the rules do so just if that tray is still the current one, with the same answers. | That the page asks before it replaces any answers, heeds Cancel, and gives up only the tray that it asked about. That includes answers that another tab gave, that couldn't be saved, or that a crash took and are still being put back. |
+| Pictures that come back show what they would have shown anyway. | Nothing, though the compiler lets only one module draw on a canvas, and that one keeps the picture. | That each screen is the same, pixel for pixel, after a restart of the graphics during a move or after it, and that no answer changes. The message, if the pebbles don't come back. |
 
 Saved work can still be lost in these ways:
 
@@ -77,7 +80,7 @@ A saved tray is checked as it's read. If it has over twelve answers, has a round
 
 A saved tray isn't checked against its seed. So one that an earlier version began can be finished, though its link may give a friend other rounds. One that's edited by hand may repeat a round, or leave a suspect with no verdict.
 
-Playing in two tabs, the keys, which way a key or a drag turns the pebbles, and the layout are only tested. The scripts in test/ try the built site with a worker that fails to load, a browser that's killed and then opened by a link, a tab that's frozen, a drag whose end goes unheard, a high-contrast theme and other keyboard layouts, and look for any sign of the reference's step.
+Playing in two tabs, the keys, which way a key or a drag turns the pebbles, and the layout are only tested. The scripts in test/ try the built site with a worker that fails to load, graphics that restart, a browser that's killed and then opened by a link, a tab that's frozen, a drag whose end goes unheard, a high-contrast theme and other keyboard layouts, and look for any sign of the reference's step.
 
 ## Choices
 

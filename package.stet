@@ -4,5 +4,7 @@ stet 56 sha384:658c0ceddce032c2ec93ad0d6c2df790ca35b82e3f3ce2910de0543e517042ed5
 limits site
   may connect to self
   nobody may use other opt-outs
+  // An easel draws its picture again when the browser wipes the canvas.
+  only site/src/views/easel may use Canvas
 
 ui site/

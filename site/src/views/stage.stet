@@ -9,6 +9,7 @@ import ../rules/polish { Step }
 import ../rules/rounds { Round }
 import ../state/frames
 import ../state/turntable
+import ./easel { easel }
 import ./pictures { WindowPicture }
 
 // A moving pebble is drawn as large as the device can manage at 30 to 40 frames a second, and then
@@ -26,11 +27,12 @@ fn next_draft_size(size: Size, took: Duration) -> Size {
 }
 
 pub view Stage(name: Str, round: Round, pebble: Pebble, labeled_step: Step?) {
-  var tabletop: HTMLCanvasElement? = none
-  var has_failed = false
+  var lacks_worker = false
   var change = Morph(pebble.look)
   var last_round = round
 
+  live pebble_easel = easel()
+  live table_easel = easel()
   live scene = Scene {
     look: @change.look,
     former: @change.former,
@@ -52,27 +54,28 @@ pub view Stage(name: Str, round: Round, pebble: Pebble, labeled_step: Step?) {
     }
   }
 
-  fn paint(canvas: HTMLCanvasElement, edit kept: worker.Kept<Studio>, wanted: Scene, size: Size) {
+  fn paint(edit kept: worker.Kept<Studio>, wanted: Scene, size: Size) {
     frame = await kept.run((edit opened) => studio.photograph(edit opened, wanted, size))
-    pictures.show(canvas, frame.pebble)
-    if @tabletop is some(tabletop) { pictures.show(tabletop, frame.tabletop) }
+    @pebble_easel.show(frame.pebble)
+    @table_easel.show(frame.tabletop)
   }
 
   fn keep_painted(canvas: HTMLCanvasElement) {
+    @pebble_easel.hold(canvas)
     var kept = await worker.keep(() => studio.open()) else {
-      @has_failed = true
+      @lacks_worker = true
       return
     }
 
     loop {
       (wanted, started) = (@scene, Clock.monotonic())
-      await paint(canvas, edit kept, wanted, @draft_size)
+      await paint(edit kept, wanted, @draft_size)
       @draft_size = next_draft_size(@draft_size, Clock.monotonic() - started)
       while @scene == wanted and Clock.monotonic() - started < settling_time {
         _ = await Window.next_frame()
       }
 
-      if @scene == wanted { await paint(canvas, edit kept, wanted, full_size) }
+      if @scene == wanted { await paint(edit kept, wanted, full_size) }
       await until @scene != wanted
     }
   }
@@ -85,14 +88,14 @@ pub view Stage(name: Str, round: Round, pebble: Pebble, labeled_step: Step?) {
       on.pointerup={turntable.release(event)}
       on.pointercancel={turntable.cancel(event)}
     >
-      <canvas class="tabletop" aria-hidden="true" on.mount={@tabletop = element}></canvas>
+      <canvas class="tabletop" aria-hidden="true" on.mount={@table_easel.hold(element)}></canvas>
       <canvas
         class="pebble"
         role="img"
         aria-label={name}
         on.mount={await keep_painted(element)}
       ></canvas>
-      if @has_failed {
+      if @lacks_worker or @pebble_easel.has_failed {
         <p role="alert">"The pebble couldn't be drawn. Try reloading the page."</p>
       }
     </div>

@@ -86,3 +86,18 @@ test "while they move, one pebble is never more than a notch coarser than the ot
     expect (drawn_size(tab, yours) - drawn_size(tab, reference)).abs() <= 16
   }
 }
+
+test "a pebble whose canvas is slow to come back says so, until it has" {
+  set_time_limit(120s)
+  tab = open_after([])
+  wait(600ms)
+  tab.fire_event(css("{reference} .pebble"), "contextlost")
+  wait(2s)
+  expect tab.texts(css(".stage [role=alert]")) == []
+  wait(2s)
+  expect tab.texts(css("{reference} [role=alert]"))
+    == ["The pebble couldn't be drawn. Try reloading the page."]
+
+  tab.fire_event(css("{reference} .pebble"), "contextrestored")
+  expect tab.texts(css(".stage [role=alert]")) == []
+}
