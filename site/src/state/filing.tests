@@ -92,6 +92,34 @@ test "a notebook that couldn't be saved is saved with the tray's next change" {
   expect tray_numbers(tab) == ["1"]
 }
 
+const promise = "This one's results stay in your notebook."
+const warning = "This one's results couldn't be saved, and may be lost."
+
+test "the question for a new tray doesn't promise to keep results that couldn't be saved" {
+  set_time_limit(120s)
+  is_full = each(true, false)
+  tab = open_after(whole_game[..6])
+  tab.set_storage_full(is_full)
+  for step in whole_game[6..] {
+    answer(tab, step)
+    tab.click(css(".controls > button"))
+  }
+
+  for way in ["Try these suspects again", "Try three other suspects", "Start over", "a link"] {
+    if way == "a link" { tab.visit("/#tray=usual-0") } else { tab.click(way) }
+    expect tab.is_visible("Start a new tray?")
+    expect (tab.is_visible(warning), tab.is_visible(promise)) == (is_full, not is_full)
+    tab.click("Cancel")
+  }
+
+  expect tab.is_visible("Your changes couldn't be saved on this device.") == is_full
+  tab.set_storage_full(false)
+  tab.click("Try these suspects again")
+  tab.click("Start a new tray")
+  tab.reload()
+  expect read_notebook(tab, "td:is(:first-child, :last-child)") == ["1", "1.9"]
+}
+
 fn ask_to_clear(tab: BrowserTab) {
   tab.click("Notebook")
   tab.click("Clear notebook")
