@@ -120,6 +120,46 @@ test "the question for a new tray doesn't promise to keep results that couldn't 
   expect read_notebook(tab, "td:is(:first-child, :last-child)") == ["1", "1.9"]
 }
 
+type Mishap = nothing | never_saved | spoiled | erased | overwritten | cleared
+type Timing = unheard | heard | while_asked
+
+fn befall(tab: BrowserTab, mishap: Mishap, is_heard: Bool) {
+  var emptied = notebook_of([answered(Tray(7), whole_game)])
+  _ = emptied.clear(copy emptied)
+  left: Text? = match mishap {
+    :nothing | :never_saved => return
+    :spoiled => "gravel"
+    :erased => none
+    :overwritten => json.encode(notebook_of([exact_tray(8)]))
+    :cleared => json.encode(emptied)
+  }
+
+  tab.store(:unsent, "notebook", left, is_heard: is_heard)
+}
+
+test "the question says that results stay exactly when a reload finds them, whatever has happened" {
+  set_time_limit(120s)
+  mishap = each(Mishap.all)
+  timing: Timing = if mishap is :nothing | :never_saved { :heard } else { each(Timing.all) }
+  tab = open_after(whole_game[..11])
+  tab.set_storage_full(mishap == :never_saved)
+  answer(tab, 7)
+  tab.set_storage_full(each(false, true))
+
+  if timing != :while_asked { befall(tab, mishap, timing == :heard) }
+  if each(false, true) { tab.click("Start over") } else { tab.visit("/#tray=usual-0") }
+  if timing == :while_asked { befall(tab, mishap, true) }
+  said = [promise, warning].filter(words => tab.is_visible(words))
+  tab.click("Start a new tray")
+  expect brief(tab)[0] == "Round 1 of 12"
+
+  // A new tray is smaller than the old one, so there may be room for it even in a full storage.
+  tab.store(:unsent, "tray", json.encode(Tray(0)), is_heard: false)
+  tab.reload()
+  is_found = read_notebook(tab, "td:last-child").has("1.9")
+  expect said == if is_found { [promise] } else if mishap == :cleared { [] } else { [warning] }
+}
+
 fn ask_to_clear(tab: BrowserTab) {
   tab.click("Notebook")
   tab.click("Clear notebook")
