@@ -21,6 +21,8 @@ If a suspect passes for shine, you'll stop early when your pebble wears it, and 
 
 Your answers are saved in the browser until you start a new tray, and a full tray's stay in the notebook. Pick a pebble in the tray to see its round again.
 
+The question for a new tray says "This one's results stay in your notebook." only if a reload would find them there. A save that failed is tried again first. If a full tray's place in the notebook still isn't saved, it says "This one's results couldn't be saved, and may be lost." Its words follow what other tabs do while it's open.
+
 If the browser's graphics restart, every picture comes back by itself, as it was. If either of the two pebbles isn't back in three seconds, the page says "The pebble couldn't be drawn. Try reloading the page." in its place, until it is.
 
 ## Sending a friend your tray
@@ -52,7 +54,7 @@ A notebook that can't be read starts afresh, and the page says so until you've a
 
 ## The rules that it keeps
 
-The proofs cover the game's rules, and what a pebble is drawn from. They don't cover the page around them: what it hands to those rules, what it shows, and what it saves. Nor do they say anything about a call that panics or never ends. So each rule here has a part that's proved, and a part that's only tested.
+The proofs cover the game's rules, and what a pebble is drawn from. They don't cover the page around them: what it hands to those rules, what it shows, and what it saves. Nor do they say anything about a call that panics or never ends. So each rule here has a part that's only tested, and most have a part that's proved.
 
 | Rule | Proved | Only tested |
 |-|-|-|
@@ -68,12 +70,13 @@ The proofs cover the game's rules, and what a pebble is drawn from. They don't c
 | One slip never gets a suspect blamed in the notebook. | If at most one answer in the kept trays is wrong, by however much, no suspect is blamed. | That the headline and the report name only suspects that are blamed. |
 | A link carries only the suspects and the seed. | At any one address, trays with the same suspects and seed have the same link, whatever their answers. It reads back as those suspects and that seed, and the tray that's made from them has no answers. | That the copied results end with that link, whatever is in the notebook, and that opening it starts that tray. The link's wording, and which endings are refused. That a friend's rounds are yours, apart from the retrial. |
 | Opening a link never costs an answer unless you agree. | Only the last step: told to swap one tray for a new one, the rules do so just if that tray is still the current one, with the same answers. | That the page asks before it replaces any answers, heeds Cancel, and gives up only the tray that it asked about. That includes answers that another tab gave, that couldn't be saved, or that a crash took and are still being put back. |
+| Results are said to stay in your notebook only if a reload would find them there. | Nothing. | That the question's words agree with a reload, when the storage is full, or the notebook's save is spoiled, erased, overwritten or cleared, before the question or while it's open. |
 | Pictures that come back show what they would have shown anyway. | Nothing, though the compiler lets only one module draw on a canvas, and that one keeps the picture. | That each screen is the same, pixel for pixel, after a restart of the graphics during a move or after it, and that no answer changes. The message, if the pebbles don't come back. |
 
 Saved work can still be lost in these ways:
 
 - If two tabs save the tray or the notebook within a few milliseconds, one change may be lost, since a browser has no lock on its storage.
-- If the browser can't save, the page says so. What wasn't saved goes when you reload or close it, even a tray that was said to stay in your notebook.
+- If the browser can't save, the page says so. What wasn't saved goes when you reload or close it.
 - A tab that's still open on the version before links can't read a notebook that has the same seed twice. It saves its own copy over it, without a word, and the replayed tray is lost. So reload such a tab before you replay a link.
 
 A saved tray is checked as it's read. If it has over twelve answers, has a round that breaks the rules for its kind, or can't be read at all, the page starts a fresh one, and says so until you've answered a round. If the browser still has a readable tray from an earlier version of the page, that one opens instead, and the message calls it "an earlier one".

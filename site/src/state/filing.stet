@@ -27,6 +27,22 @@ pub fn file(tray: Tray) {
   @saved.change(it => it.file(tray))
 }
 
+// What would become of a tray's results if it were replaced. They're `dropped` if it's unfinished,
+// or if the notebook has let it go.
+pub type Fate = kept | unsaved | dropped
+
+// The page's copy of the notebook may have trays that the browser hasn't stored, so this reads what
+// a reload would.
+pub fn fate_of(tray: Tray) -> Fate {
+  @saved.read_again()
+  if not @book.trays.has(tray) and not @book.is_missing(tray) { return :dropped }
+  if stored_book() is some(stored) and stored.trays.has(tray) { :kept } else { :unsaved }
+}
+
+fn stored_book() -> Notebook? {
+  json.try_decode<Notebook>(try Storage.get(:unsent, save_key))
+}
+
 // This goes by the newest save, since another tab may have just filed a tray with the same seed.
 pub fn fresh_tray(seed: u32, lineup: Lineup) -> Tray {
   @saved.read_again()

@@ -7,7 +7,7 @@ import ../rules/bench { Bench }
 import ../rules/looks { Factor }
 import ../rules/plan { Lineup }
 import ../rules/tray { Tray }
-import ./filing
+import ./filing { Fate }
 
 fn new_seed() -> u32 { filing.book.unused_id(u32(Random.below(1 << 32))) }
 
@@ -117,11 +117,28 @@ pub fn start_linked_tray(seed: u32, lineup: Lineup) {
   }
 }
 
+// The question is asked afresh if another tab makes its words untrue.
 fn agrees_to_give_up(unwanted: Tray) -> Bool {
-  detail = if filing.book.trays.has(unwanted) {
-    "This one's results stay in your notebook."
-  } else {
-    "A new tray replaces this one and its results."
+  loop {
+    filing.file(unwanted)
+    fate = filing.fate_of(unwanted)
+    answer: Bool? = await race(
+      () => some(await ask(fate)),
+      () => {
+        while filing.fate_of(unwanted) == fate { await Window.wait_for(["storage"]) }
+        none
+      },
+    )
+
+    if answer is some(agrees) { return agrees }
+  }
+}
+
+fn ask(fate: Fate) -> Bool {
+  detail = match fate {
+    :kept => "This one's results stay in your notebook."
+    :unsaved => "This one's results couldn't be saved, and may be lost."
+    :dropped => "A new tray replaces this one and its results."
   }
 
   await dialog.confirm("Start a new tray?", detail: detail, accept: "Start a new tray")
