@@ -55,7 +55,7 @@ export async function withChromium(steps) {
   }
 
   try {
-    await steps({ openTab: (path = "") => openTab(send, path), crash });
+    await steps({ openTab: (path = "", login = "") => openTab(send, path, login), crash });
   } finally {
     chromium.stdio[3].end(); // Chromium tidies up and quits when its DevTools pipe ends.
     await closed;
@@ -80,8 +80,9 @@ function connect(chromium, closed) {
   };
 }
 
-async function openTab(send, path) {
-  const url = `http://127.0.0.1:${server.address().port}/${path}`;
+// `login` goes before the host, as "me:pw@" does.
+async function openTab(send, path, login) {
+  const url = `http://${login}127.0.0.1:${server.address().port}/${path}`;
   const { targetId } = await send("Target.createTarget", { url });
   const { sessionId } = await send("Target.attachToTarget", { targetId, flatten: true });
 
