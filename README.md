@@ -27,7 +27,7 @@ If the browser's graphics restart, every picture comes back by itself, as it was
 
 ## Sending a friend your tray
 
-**Copy results** ends with "Try my tray: " and a link. That's the page's address, up to any `?` or `#`, and then an ending such as `#tray=usual-7`. The word is `usual` for bumps, dark color and cloudy light, or `unusual` for the other three, and the number is the tray's seed, from 0 to 4294967295. A link carries nothing of your answers or your notebook.
+**Copy results** ends with "Try my tray: " and a link. That's the page's address, up to any `?` or `#`, and then an ending such as `#tray=usual-7`. The word is `usual` for bumps, dark color and cloudy light, or `unusual` for the other three, and the number is the tray's seed, from 0 to 4294967295. A link carries nothing of your answers or your notebook, and no user name or password, though one that has those opens like any other.
 
 Opening one starts that tray at round 1, even in a tab that's already on the page. It has the same pebbles, starts and matches, but its retrial goes to the player's own strongest suspect. If the current tray has any answers, the page asks first, and Cancel keeps it. Either way the ending leaves the address, so a reload carries on.
 
@@ -83,7 +83,7 @@ A saved tray is checked as it's read. If it has over twelve answers, has a round
 
 A saved tray isn't checked against its seed. So one that an earlier version began can be finished, though its link may give a friend other rounds. One that's edited by hand may repeat a round, or leave a suspect with no verdict.
 
-Playing in two tabs, the keys, which way a key or a drag turns the pebbles, and the layout are only tested. The scripts in test/ try the built site with a worker that fails to load, graphics that restart, a browser that's killed and then opened by a link, a tab that's frozen, a drag whose end goes unheard, a high-contrast theme and other keyboard layouts, and look for any sign of the reference's step.
+Playing in two tabs, the keys, which way a key or a drag turns the pebbles, and the layout are only tested. The scripts in test/ try the built site with a worker that fails to load, graphics that restart, a browser that's killed and then opened by a link, a link with a user name and password, a tab that's frozen, a drag whose end goes unheard, a high-contrast theme and other keyboard layouts, and look for any sign of the reference's step.
 
 ## Choices
 

@@ -9,7 +9,9 @@ import ./game
 pub fn watch() {
   loop {
     if links.ending_of(window.location.href) is :tray(..) { await wait_for_saves() }
-    follow(window.location.href)
+
+    // A page can't change its address's user name or password, and `location.href` leaves them out.
+    follow(document.url)
     await Window.wait_for(["hashchange"])
   }
 }
