@@ -71,6 +71,16 @@ test "a small slip is seen past, and a larger one leaves the suspect unsettled" 
   expect read_notebook(tab, "h2") == [nothing_known]
 }
 
+test "a player who answers 10 in every round isn't told that they see past anything" {
+  trays = List.filled_by(3, i => answered(Tray(u32(i + 1)), [10; 12]))
+  tab = open_with_notebook(trays[..2], trays[2])
+  expect read_notebook(tab, ":is({bumps}, {darkness}, {cloud}) .ruling") == [
+    "This sways you little, if at all.",
+    "This sways you little, if at all.",
+    "Needs 1 more pair of trials.",
+  ]
+}
+
 // The pull that something on the bumps card is drawn at, on a scale that reaches 4.
 fn drawn_at(tab: BrowserTab, part: Str, attribute: Str) -> F64 {
   y = tab.attribute(css(".tallies {bumps} {part}"), attribute)?.to_float() else panic("it's drawn")
