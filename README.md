@@ -43,7 +43,7 @@ A card draws its suspect's finished pairs of trials, and a pair never spans two 
 
 1. With under four pairs, the card says how many more it needs.
 2. If the average's size is at least 1.5 and above the margin, the suspect is blamed. A full tray's report and its copied results then quote the notebook's headline.
-3. If the average's size plus the margin is under 1.5, you see past it.
+3. If the average's size plus the margin is under 1.5, the card says "This sways you little, if at all." That's no measure of how well you match, since a player who never looks is seldom swayed.
 4. Otherwise it's not settled yet.
 
 One slip among otherwise exact answers never gets a suspect blamed. Chance seldom does: after five trays of the same suspects, someone whose answers are off at random by about two steps has a suspect blamed in 0.9% of their notebooks. That's 4.8% if they're off by about three, and none of 20,000 simulated notebooks if they're off by about one. Verdicts may change as trays come and go.

@@ -12,7 +12,12 @@ const pairs_needed = 4
 const telling_gap = 3
 pub const telling_pull = F64(telling_gap) / 2.0
 
-pub type Verdict = needs_more(pairs: Int) | passes_for_shine | hides_shine | seen_past | unsettled
+pub type Verdict =
+  | needs_more(pairs: Int)
+  | passes_for_shine
+  | hides_shine
+  | sways_little
+  | unsettled
 
 pub data Tally { key suspect: Suspect, gaps: List<Gap> }
 
@@ -49,7 +54,7 @@ pub fn Tally.verdict(self) -> Verdict {
   claim if n < 4 { result == :needs_more(4 - n) } else { result is not :needs_more(_) }
   claim (result == :passes_for_shine) == (n >= 4 and is_telling and sum > 0)
   claim (result == :hides_shine) == (n >= 4 and is_telling and sum < 0)
-  claim (result == :seen_past) == (n >= 4 and margin_is_under(@gaps, 3 * n - sum.abs()))
+  claim (result == :sways_little) == (n >= 4 and margin_is_under(@gaps, 3 * n - sum.abs()))
 
   // One pair, however far it pulls, is never enough for blame.
   claim if result is :passes_for_shine | :hides_shine { @gaps.count(gap => gap != 0) >= 2 }
@@ -64,7 +69,7 @@ pub fn Tally.verdict(self) -> Verdict {
     return if @total() > 0 { :passes_for_shine } else { :hides_shine }
   }
 
-  if shortfall > 0 and @lead_over_margin(shortfall) > 0 { :seen_past } else { :unsettled }
+  if shortfall > 0 and @lead_over_margin(shortfall) > 0 { :sways_little } else { :unsettled }
 }
 
 // Whether the margin is under `limit` / 2n. Each pull is (n × gap - sum) / 2n from the average.

@@ -14,8 +14,8 @@ test "a tie goes the way that the rule says, on either side of zero" {
     ([3, 3, 3, 2], :unsettled),
     ([6, 6, 6, 0], :unsettled),
     ([6, 6, 6, 1], :passes_for_shine),
-    ([2, 2, 2, 2], :seen_past),
-    ([2, 0, 0, 0], :seen_past),
+    ([2, 2, 2, 2], :sways_little),
+    ([2, 0, 0, 0], :sways_little),
     ([3, 0, 0, 0], :unsettled),
     ([12, 0, 0, 0], :unsettled),
   )
@@ -60,7 +60,7 @@ fn model_verdict(pairs: Int, average: F64, margin: F64) -> Verdict {
     return if average < 0.0 { :hides_shine } else { :passes_for_shine }
   }
 
-  if average.abs() + margin < 1.5 - hair { :seen_past } else { :unsettled }
+  if average.abs() + margin < 1.5 - hair { :sways_little } else { :unsettled }
 }
 
 // This player is off at random by about `spread` steps, and takes the first suspect for `bias`.

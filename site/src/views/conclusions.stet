@@ -39,7 +39,7 @@ pub fn notebook_verdict(found: Tally) -> Text {
     :needs_more(pairs) => "Needs {pairs.with_noun("more pair", "more pairs")} of trials."
     :passes_for_shine => "Passes for {worth(found)}."
     :hides_shine => "Hides {worth(found)}."
-    :seen_past => "You see past this."
+    :sways_little => "This sways you little, if at all."
     :unsettled => "Not settled yet."
   }
 }

@@ -13,7 +13,7 @@ pub view Tallies(tallies: List<Tally>) {
         <header>
           <div>
             <h3>{found.suspect.label}</h3>
-            <p class="ruling" class.exact={found.verdict() == :seen_past}>
+            <p class="ruling" class.exact={found.verdict() == :sways_little}>
               {conclusions.notebook_verdict(found)}
             </p>
           </div>

@@ -57,10 +57,10 @@ test "a suspect that pulls steadily one way is blamed, unless its margin is as l
   expect read_notebook(tab, ".guilty h3").size == if headline == nothing_known { 0 } else { 1 }
 }
 
-test "a small slip is seen past, and a larger one leaves the suspect unsettled" {
+test "a small slip counts as little sway, and a larger one leaves the suspect unsettled" {
   (slip, ruling) = each(
-    (0, "You see past this."),
-    (2, "You see past this."),
+    (0, "This sways you little, if at all."),
+    (2, "This sways you little, if at all."),
     (3, "Not settled yet."),
     (12, "Not settled yet."),
   )
