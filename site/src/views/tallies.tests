@@ -1,7 +1,7 @@
 import test_tabs { BrowserTab, css }
 import ../helpers {
-  answer, answered, exact_tray, open_after, open_with_notebook, pulled_tray, read_notebook,
-  tray_numbers, whole_game,
+  answer, answered, exact_tray, next_round_of, open_after, open_with_notebook, pulled_tray,
+  read_notebook, tray_numbers, whole_game,
 }
 import ../rules/rounds { Suspect }
 import ../rules/tray { Tray }
@@ -78,6 +78,35 @@ test "a player who answers 10 in every round isn't told that they see past anyth
     "This sways you little, if at all.",
     "This sways you little, if at all.",
     "Needs 1 more pair of trials.",
+  ]
+}
+
+// In the trays of seeds 1 to 5, these make nine pairs for bumps pull by 2, and one by 1.5.
+const five_games = [
+  [9, 16, 12, 8, 15, 12, 12, 16, 11, 3, 8, 12],
+  [13, 13, 16, 3, 7, 5, 8, 6, 6, 14, 9, 12],
+  [11, 16, 13, 14, 15, 16, 10, 13, 16, 8, 11, 11],
+  [16, 5, 13, 10, 16, 12, 4, 15, 14, 6, 9, 15],
+  [14, 16, 11, 11, 6, 11, 7, 7, 11, 10, 13, 6],
+]
+
+test "an average of 1.95 and a margin of 0.15 are both rounded away from zero" {
+  set_time_limit(120s)
+  (way, verb, average) = each((1, "Passes for", "+2.0"), (-1, "Hides", "−2.0"))
+  trays = List.filled_by(5, i => {
+    var tray = Tray(u32(i + 1))
+    for step in five_games[i] {
+      target = next_round_of(tray).target
+      tray = answered(tray, [target + way * (step - target)])
+    }
+
+    tray
+  })
+
+  tab = open_with_notebook(trays[..4], trays[4])
+  expect read_notebook(tab, "{bumps} :is(.ruling, figcaption)") == [
+    "{verb} 2.0 steps of polish, give or take 0.2.",
+    "10 pairs · average {average} · margin 0.2",
   ]
 }
 
