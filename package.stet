@@ -6,5 +6,7 @@ limits site
   nobody may use other opt-outs
   // An easel draws its picture again when the browser wipes the canvas.
   only site/src/views/easel may use Canvas
+  // A float can fall just short of a half, so no figure is rounded from one.
+  nobody may use prelude.F64.to_fixed
 
 ui site/

@@ -1,4 +1,5 @@
 import ../helpers { answered, notebook_of }
+import ../rules/evidence { Gap }
 import ../rules/plan { Lineup }
 import ../rules/polish { Step }
 
@@ -31,5 +32,43 @@ test "a player who gives a whole tray one answer is neither praised nor blamed" 
   trays = plays.map(((seed, lineup, step)) => answered(Tray(seed, lineup: lineup), [step; 12]))
   for found in notebook_of(trays).tallies().filter(found => found.gaps.size >= 4) {
     expect notebook_verdict(found) is "This sways you little, if at all." | "Not settled yet."
+  }
+}
+
+// Counts up the tenths whose halfway mark a size has reached, given its square as a fraction.
+fn model_tenths(square: Int, divisor: Int) -> Text {
+  var count = 0
+  while (2 * count + 1) * (2 * count + 1) * divisor <= 400 * square { count += 1 }
+  "{count / 10}.{count % 10}"
+}
+
+fn expect_true_figures(gaps: [Gap]) {
+  (n, sum) = (gaps.size, gaps.sum(gap => Int(gap)))
+  average = model_tenths(sum * sum, 4 * n * n)
+  sign = if average == "0.0" { "" } else if sum > 0 { "+" } else { "−" }
+
+  // Each pull is (n × gap - sum) / 2n from the average.
+  squares = gaps.sum(gap => (n * gap - sum) * (n * gap - sum))
+  margin = model_tenths(9 * squares, 4 * n * n * (n - 1) * n)
+
+  found = Tally { suspect: :bumps, gaps: copy gaps }
+  expect figures(found) == "{n} pairs · average {sign}{average} · margin {margin}"
+  if found.is_blamed() {
+    expect notebook_verdict(found).ends_with(" {average} steps of polish, give or take {margin}.")
+  }
+}
+
+test "a card's figures are their true values in tenths, for any pairs" (gaps: List<Gap>) {
+  if gaps.size >= 2 { expect_true_figures(gaps) }
+}
+
+// Drawn pairs seldom land on a half, and pairs that are all alike but one often do.
+test "a card's figures are their true values in tenths, when one pair stands out" {
+  for pairs in 2..=60 {
+    for usual in -8..=8 {
+      for odd in -38..=38 {
+        expect_true_figures(List.filled_by(pairs, i => if i == 0 { odd } else { usual }))
+      }
+    }
   }
 }
