@@ -46,6 +46,8 @@ A card draws its suspect's finished pairs of trials, and a pair never spans two 
 3. If the average's size plus the margin is under 1.5, the card says "This sways you little, if at all." That's no measure of how well you match, since a player who never looks is seldom swayed.
 4. Otherwise it's not settled yet.
 
+Every figure that's shown in tenths, here or in a tray, is its true value rounded to the nearest tenth, with halves going away from zero.
+
 One slip among otherwise exact answers never gets a suspect blamed. Chance seldom does: after five trays of the same suspects, someone whose answers are off at random by about two steps has a suspect blamed in 0.9% of their notebooks. That's 4.8% if they're off by about three, and none of 20,000 simulated notebooks if they're off by about one. Verdicts may change as trays come and go.
 
 **Clear notebook** asks first, empties it and restarts the numbers. The current tray stays, and isn't filed again. If another tab files a tray while you're being asked, nothing is cleared, and the page says so.
@@ -64,12 +66,13 @@ The proofs cover the game's rules, and what a pebble is drawn from. They don't c
 | The reference's step is hidden until you answer. | The rules give the page that step to show exactly when you've answered, and the round then takes no other answer. | That the page, which can still read the step, gives it away nowhere but in the reference's picture. The tests compare the markup, styles and pictures of rounds that differ only in their match. |
 | Both pebbles are then shown alike. | Your answer leaves them with the same shape, color and light, and yours at the step that you chose. Tumbling then changes only the step. Putting a difference back changes only that one thing, to what it was in the round. Neither changes your answer. | The animation, and what's drawn when it ends. |
 | No round comes twice in a tray. | This holds for every seed, in a tray that's played from new. A tray takes an answer only to its next round, takes it once, and leaves earlier answers alone. It's planned with three rounds where everything differs, one where nothing does, and four pairs of trials. The last pair retries one of its own suspects, and no other is stronger. | That a suspect's strength is its average pull, and that both rounds of the retrial try the same suspect. |
-| A tray's verdicts are fair. | A suspect gets a verdict once it's been tried on both pebbles, and not before. Only its own finished pairs count. It's blamed, the right way round, exactly when they pulled you by a step and a half on average, and each pulled that way. So blame takes two misses, one on each pebble, that are three steps or more apart, and a pair's matches are closer than that. Once a suspect has been retried, one wrong answer can't get it blamed. | That one slip in a full tray of exact answers blames nothing, which also needs the slip's suspect to be the one that's retried. That nothing is blamed if your answers depend only on the start and the match, and rise by at most two steps for each of the match's. How often chance is blamed. The totals, the amount on a card, the charts and the wording. |
+| A tray's verdicts are fair. | A suspect gets a verdict once it's been tried on both pebbles, and not before. Only its own finished pairs count. It's blamed, the right way round, exactly when they pulled you by a step and a half on average, and each pulled that way. So blame takes two misses, one on each pebble, that are three steps or more apart, and a pair's matches are closer than that. Once a suspect has been retried, one wrong answer can't get it blamed. | That one slip in a full tray of exact answers blames nothing, which also needs the slip's suspect to be the one that's retried. That nothing is blamed if your answers depend only on the start and the match, and rise by at most two steps for each of the match's. How often chance is blamed. The counts in the report, the charts and the wording. |
 | Every finished tray is filed exactly once. | Handed a tray, the notebook takes it exactly when it has twelve answers and has never been filed. It gets the next number, and only the oldest of 30 makes way. A tray that's been cleared or dropped still counts as filed. A link's tray is new to the notebook, even if its seed isn't. Clearing empties the notebook and restarts the numbers, or changes nothing if another tray has been filed meanwhile. | That the page hands over every full tray and saves the notebook, through reloads, second looks, other tabs and a crash, and tries again after a failed save. That no other new tray is taken for one that's been filed. That "meanwhile" starts when you're asked. |
-| The notebook's verdicts depend only on the finished pairs of its kept trays. | A card has just those pairs, each made of one trial on each pebble from the same tray. Its verdict is exactly the one that the four rules above give for them. | The average and the margin that a card shows, its drawing, the list, the chart, the headline and the wording. How often chance is blamed. |
+| The notebook's verdicts depend only on the finished pairs of its kept trays. | A card has just those pairs, each made of one trial on each pebble from the same tray. Its verdict is exactly the one that the four rules above give for them. | A card's drawing, the list, the chart, the headline and the wording. How often chance is blamed. |
 | One slip never gets a suspect blamed in the notebook. | If at most one answer in the kept trays is wrong, by however much, no suspect is blamed. | That the headline and the report name only suspects that are blamed. |
 | A link carries only the suspects and the seed. | At any one address, trays with the same suspects and seed have the same link, whatever their answers. It reads back as those suspects and that seed, and the tray that's made from them has no answers. | That the copied results end with that link, whatever is in the notebook, and that opening it starts that tray. The link's wording, and which endings are refused. That a friend's rounds are yours, apart from the retrial. |
 | Opening a link never costs an answer unless you agree. | Only the last step: told to swap one tray for a new one, the rules do so just if that tray is still the current one, with the same answers. | That the page asks before it replaces any answers, heeds Cancel, and gives up only the tray that it asked about. That includes answers that another tab gave, that couldn't be saved, or that a crash took and are still being put back. |
+| A figure in tenths is its true value, rounded by one rule. | A notebook card's average and margin, a full tray's average miss and the amount on a tray's card are each rounded from the exact value to the nearest tenth, with halves going away from zero. | That the page prints those figures, each in its place and with its sign. The numbers on the chart's axis. |
 | Results are said to stay in your notebook only if a reload would find them there. | Nothing. | That the question's words agree with a reload, when the storage is full, or the notebook's save is spoiled, erased, overwritten or cleared, before the question or while it's open. |
 | Pictures that come back show what they would have shown anyway. | Nothing, though the compiler lets only one module draw on a canvas, and that one keeps the picture. | That each screen is the same, pixel for pixel, after a restart of the graphics during a move or after it, and that no answer changes. The message, if the pebbles don't come back. |
 

@@ -5,6 +5,7 @@
 // way. So trials are counted in pairs, one on each pebble, and only their difference matters.
 import ./polish { first_step, last_step }
 import ./rounds { Attempt, Miss, Side, Suspect }
+import ./tenths { Tenths }
 
 data Pair { on_yours: Miss, on_reference: Miss }
 
@@ -256,6 +257,12 @@ pub fn Finding.strength(self) -> F64 {
   claim result >= 0.0  // So it's never NaN, and findings can be sorted by it.
 
   if @trials == 0 { 0.0 } else { F64(@pull.abs()) / F64(@trials) }
+}
+
+pub fn Finding.rounded_strength(self) -> Tenths {
+  claim if @trials > 0 { result.is_rounded_from(@pull.abs(), @trials) }
+
+  if @trials == 0 { 0 } else { tenths.of_ratio(@pull.abs(), @trials) }
 }
 
 // The strongest comes first, and ties stay in the order of `suspects`.

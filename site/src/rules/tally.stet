@@ -4,6 +4,7 @@
 // that a tie is never decided by rounding.
 import ./evidence { Gap }
 import ./rounds { Suspect }
+import ./tenths { Tenths }
 import ./tray { Tray }
 
 const pairs_needed = 4
@@ -113,7 +114,37 @@ pub proof fn gaps_take_wrong_answers(trays: [Tray], suspect: Suspect) {
 
 pub fn Tally.is_blamed(self) -> Bool { @verdict() is :passes_for_shine | :hides_shine }
 
-// The rest are in steps, and only for display.
+// These two are the figures on a card, in steps.
+pub fn Tally.rounded_average(self) -> Tenths? {
+  claim (result is none) == @gaps.is_empty()
+  claim if result is some(shown) {
+    shown.is_rounded_from(@gaps.sum(gap => Int(gap)), 2 * @gaps.size)
+  }
+
+  if @gaps.is_empty() { none } else { tenths.of_ratio(@total(), 2 * @gaps.size) }
+}
+
+pub fn Tally.rounded_margin(self) -> Tenths? {
+  spec n = @gaps.size
+  spec sum = @gaps.sum(gap => Int(gap))
+  claim (result is none) == (n < 2)
+
+  // The margin's square is nine times the pulls' sample variance, over n.
+  claim if result is some(shown) {
+    shown.is_rounded_from_root(9 * squares_about(@gaps, n, sum), 4 * n * n * (n - 1) * n)
+  }
+
+  pairs: Int = @gaps.size
+  if pairs < 2 { return none }
+  (top, bottom) = (9 * @scatter(), 4 * pairs * pairs * (pairs - 1))
+  proof squares_expand(@gaps, n, sum)
+  prove 9 * squares_about(@gaps, n, sum) == top * n
+  rounded = tenths.of_root(top, bottom)
+  proof tenths.scaling_keeps_root(rounded, top, bottom, n)
+  rounded
+}
+
+// The rest are in steps, and only for drawing.
 pub fn Tally.pulls(self) -> List<F64> { @gaps.map(gap => F64(gap) / 2.0) }
 
 pub fn Tally.average(self) -> F64? {

@@ -3,6 +3,7 @@ import json { Json }
 import ./evidence { Finding }
 import ./plan { Lineup }
 import ./rounds { Attempt, Round, Side, Suspect }
+import ./tenths { Tenths }
 
 pub const well_count = 12
 
@@ -138,6 +139,14 @@ pub fn Tray.overpolished(self) -> Int { @attempts.count(attempt => attempt.miss(
 
 pub fn Tray.stopped_early(self) -> Int { @attempts.count(attempt => attempt.miss() < 0) }
 
-pub fn Tray.average_miss(self) -> F64 {
-  F64(@attempts.sum(attempt => attempt.miss().abs())) / F64(max(@attempts.size, 1))
+fn Tray.total_miss(self) -> Int { @attempts.sum(attempt => attempt.miss().abs()) }
+
+pub fn Tray.average_miss(self) -> F64 { F64(@total_miss()) / F64(max(@attempts.size, 1)) }
+
+pub fn Tray.rounded_average_miss(self) -> Tenths {
+  claim if @is_full() {
+    result.is_rounded_from(@attempts.sum(it => (it.answer - it.round.target).abs()), 12)
+  }
+
+  tenths.of_ratio(@total_miss(), max(@attempts.size, 1))
 }

@@ -2,6 +2,7 @@
 import ../rules/evidence { Finding, Verdict }
 import ../rules/links
 import ../rules/tally { Tally }
+import ../rules/tenths { Tenths }
 import ../rules/tray { Tray }
 
 pub fn listed(words: [Str]) -> Text {
@@ -10,7 +11,7 @@ pub fn listed(words: [Str]) -> Text {
 }
 
 pub fn verdict(found: Finding) -> Text {
-  (label, amount) = (found.suspect.label, found.strength().to_fixed(1))
+  (label, amount) = (found.suspect.label, found.rounded_strength())
   match found.verdict() {
     :untested => "Still to be tried on both pebbles."
     :no_clear_effect => "No clear sign that this fooled you."
@@ -45,20 +46,19 @@ pub fn notebook_verdict(found: Tally) -> Text {
 }
 
 fn worth(found: Tally) -> Text {
-  average = found.average() else panic("blame takes four pairs")
-  margin = found.margin() else panic("blame takes four pairs")
-  "{average.abs().to_fixed(1)} steps of polish, give or take {margin.to_fixed(1)}"
+  average = found.rounded_average() else panic("blame takes four pairs")
+  margin = found.rounded_margin() else panic("blame takes four pairs")
+  "{average.abs()} steps of polish, give or take {margin}"
 }
 
-fn signed(steps: F64) -> Text {
-  size = steps.abs().to_fixed(1)
-  if size == "0.0" { size } else if steps > 0.0 { "+{size}" } else { "−{size}" }
+fn signed(steps: Tenths) -> Text {
+  if steps > 0 { "+{steps}" } else if steps < 0 { "−{steps.abs()}" } else { "{steps}" }
 }
 
 pub fn figures(found: Tally) -> Text {
-  average = found.average() else return "No pairs yet"
+  average = found.rounded_average() else return "No pairs yet"
   start = "{found.gaps.size.with_noun("pair", "pairs")} · average {signed(average)}"
-  if found.margin() is some(margin) { "{start} · margin {margin.to_fixed(1)}" } else { start }
+  if found.rounded_margin() is some(margin) { "{start} · margin {margin}" } else { start }
 }
 
 fn blamed(tallies: [Tally], wanted: tally.Verdict) -> Text {
@@ -90,7 +90,7 @@ pub fn summary(results: Tray, tallies: [Tally], address: Str) -> Text {
   var text = """
     How Polished Is That Pebble?
     {results.attempts.map(attempt => dot(attempt.miss())).join("")}
-    {results.exact_matches()} exact, and {results.average_miss().to_fixed(1)} steps off on average.
+    {results.exact_matches()} exact, and {results.rounded_average_miss()} steps off on average.
     “{headline(results.findings())}”
     """
 
@@ -99,4 +99,6 @@ pub fn summary(results: Tray, tallies: [Tally], address: Str) -> Text {
 }
 
 expect listed(["bumps"]) == "bumps" and listed(["a", "b", "c"]) == "a, b and c"
-expect [-1.25, -0.04, 0.0, 2.5].map(signed) == ["−1.3", "0.0", "0.0", "+2.5"]
+
+expect [-125, -4, 0, 250].map(hundredths => signed(tenths.of_ratio(hundredths, 100)))
+  == ["−1.3", "0.0", "0.0", "+2.5"]

@@ -2,7 +2,7 @@ import json
 import test_tabs { css, open_tab }
 import ../helpers {
   answer, answered, brief, exact_tray, notebook_of, open_after, open_tray, open_with_notebook,
-  pulled_tray, tray_numbers, tumbler, whole_game,
+  pulled_tray, read_notebook, tray_numbers, tumbler, whole_game,
 }
 import ../rules/plan { Lineup }
 
@@ -34,6 +34,16 @@ test "a whole game ends in a report of what fooled the player" {
   expect brief(tab)[..2] == ["Round 5 of 12", "Stopped 4 steps early"]
   tab.reload()
   expect tab.texts(css(".report h2")) == [headline]
+}
+
+test "a tray's halves are rounded up wherever they're shown" {
+  // These miss by 27 steps in twelve rounds, and bumps pull by 13 in four trials.
+  tab = open_after([2, 11, 10, 4, 12, 16, 12, 10, 15, 10, 4, 7])
+  expect tab.texts(css(".guilty .verdict")) == ["Bumps passed for about 3.3 steps of polish."]
+  expect tab.texts(css(".report dd"))[3] == "2.3" and read_notebook(tab, "td:last-child") == ["2.3"]
+  expect read_notebook(tab, ".axis span") == ["3.0", "1.5", "0.0"]
+  tab.click("Copy results")
+  expect (tab.copied() else "").lines()[2] == "7 exact, and 2.3 steps off on average."
 }
 
 test "the headline blames only what the trials show" {
