@@ -139,9 +139,7 @@ pub fn Tally.rounded_margin(self) -> Tenths? {
   (top, bottom) = (9 * @scatter(), 4 * pairs * pairs * (pairs - 1))
   proof squares_expand(@gaps, n, sum)
   prove 9 * squares_about(@gaps, n, sum) == top * n
-  rounded = tenths.of_root(top, bottom)
-  proof tenths.scaling_keeps_root(rounded, top, bottom, n)
-  rounded
+  tenths.of_root(top, bottom)
 }
 
 // The rest are in steps, and only for drawing.

@@ -31,11 +31,6 @@ pub spec fn Tenths.is_rounded_from_root(self, top: Int, bottom: Int) -> Bool {
   @units >= 0 and low * low * bottom <= 400 * top < high * high * bottom
 }
 
-pub proof fn scaling_keeps_root(rounded: Tenths, top: Int, bottom: Int, scale: Int) {
-  require scale > 0, rounded.is_rounded_from_root(top, bottom)
-  claim rounded.is_rounded_from_root(top * scale, bottom * scale)
-}
-
 expect [39, -39, 38, -1, 0].map(top => "{of_ratio(top, 20)}")
   == ["2.0", "-2.0", "1.9", "-0.1", "0.0"]
 
