@@ -49,7 +49,13 @@ await withChromium(async (chromium) => {
   await restingPictures(tab);
   assert.deepEqual(await tab.ask(readAlerts), []);
 
-  await tab.ask(() => (HTMLCanvasElement.prototype.getContext = () => null));
+  await tab.ask(() => {
+    window.getContext = HTMLCanvasElement.prototype.getContext;
+    HTMLCanvasElement.prototype.getContext = () => null;
+  });
   await tab.press("d");
   await tab.expectSoon(readAlerts, [failure, failure]);
+  await tab.ask(() => (HTMLCanvasElement.prototype.getContext = window.getContext));
+  await tab.press("d");
+  await tab.expectSoon(readAlerts, []);
 });

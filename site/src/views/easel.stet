@@ -11,7 +11,7 @@ pub helper easel() {
   var image: ImageData? = none
   var is_restarting = false
 
-  // Whether the canvas can't be drawn on, or has been kept for longer than a restart takes.
+  // Whether the canvas can't be drawn on, or has been gone for longer than a restart takes.
   pub var has_failed = false
 
   // Call this from the canvas's on.mount, so that the listeners last as long as it does.
@@ -29,7 +29,6 @@ pub helper easel() {
 
   fn restore() {
     @is_restarting = false
-    @has_failed = false
     draw()
   }
 
@@ -38,11 +37,9 @@ pub helper easel() {
     (some(held), some(shown)) = (@canvas, @image) else return
     if held.width != shown.width { held.width = shown.width }
     if held.height != shown.height { held.height = shown.height }
-    if held.get_context("2d") is some(pen) {
-      pen.put_image_data(shown, 0, 0)
-    } else {
-      @has_failed = true
-    }
+    context = held.get_context("2d")
+    if context is some(pen) { pen.put_image_data(shown, 0, 0) }
+    if not @is_restarting { @has_failed = context is none }
   }
 
   task give_up {
