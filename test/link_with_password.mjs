@@ -3,10 +3,11 @@
 import assert from "node:assert/strict";
 import { withChromium } from "./chromium.mjs";
 import { restingPictures } from "./pictures.mjs";
-import { click, goToLink, play, readAlerts, readRound, readTray, wholeGame } from "./playing.mjs";
+import {
+  click, goToLink, play, readAlerts, readRound, readToasts, readTray, wholeGame,
+} from "./playing.mjs";
 
 const readQuestion = () => document.querySelector("dialog h2")?.textContent ?? null;
-const readToasts = () => [...document.querySelectorAll(".toast span")].map((it) => it.innerText);
 
 await withChromium(async (chromium) => {
   const tab = await chromium.openTab("#tray=usual-7", "me:pw@");

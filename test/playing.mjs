@@ -56,6 +56,9 @@ export const readTray = () =>
 export const readAlerts = () =>
   [...document.querySelectorAll("[role=alert]")].map((it) => it.innerText);
 
+export const readToasts = () =>
+  [...document.querySelectorAll(".toast span")].map((it) => it.innerText);
+
 // The tumbler starts at one end or the other, so one of the two buttons moves it.
 export async function finishTray(tab) {
   for (let round = 1; round <= 12; round++) {

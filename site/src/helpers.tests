@@ -60,6 +60,13 @@ pub fn open_tray(saved: Tray) -> BrowserTab {
   tab
 }
 
+pub fn open_link(ending: Str, browser: Str = "tab") -> BrowserTab {
+  tab = open_blank_tab(browser: browser)
+  tab.set_frame_rate(4)
+  tab.visit("/{ending}")
+  tab
+}
+
 // Opens the page on a saved tray, with other trays already in the notebook.
 pub fn open_with_notebook(filed: [Tray], current: Tray) -> BrowserTab {
   tab = open_tray(Tray(7))
@@ -82,9 +89,20 @@ pub fn tray_numbers(tab: BrowserTab) -> List<Text> { read_notebook(tab, "tbody t
 // These miss by 0, +3, -1, +1, -4, -2, +1, +3, +3, +2, -3 and 0.
 pub const whole_game = [16, 14, 9, 8, 8, 14, 9, 13, 18, 9, 4, 7]
 
+// These are the matches of the usual tray of seed 7.
+pub const exact_game = [16, 11, 10, 7, 12, 16, 8, 10, 15, 7, 7, 7]
+
 pub fn answer(tab: BrowserTab, step: Int) {
   tab.type(tumbler, "{step}")
   tab.click("They match")
+}
+
+// Gives these answers, and goes on from each.
+pub fn play(tab: BrowserTab, answers: [Int]) {
+  for step in answers {
+    answer(tab, step)
+    tab.click(css(".controls > button"))
+  }
 }
 
 pub fn brief(tab: BrowserTab) -> List<Text> { tab.texts(css(".brief > *")) }

@@ -1,8 +1,8 @@
 import json
-import test_tabs { BrowserTab, css, open_blank_tab, open_tab, wait }
+import test_tabs { BrowserTab, css, open_tab }
 import ../helpers {
-  answer, answered, brief, exact_tray, notebook_of, open_after, read_notebook, tray_numbers,
-  tumbler, whole_game,
+  answer, answered, brief, exact_game, exact_tray, notebook_of, open_after, open_link, play,
+  read_notebook, tray_numbers, tumbler, whole_game,
 }
 import ../rules/tray { Tray }
 
@@ -11,25 +11,11 @@ with test_tabs
 const question = "Start a new tray?"
 const refusal = "That link isn't a tray."
 
-fn open_link(ending: Str, browser: Str = "tab") -> BrowserTab {
-  tab = open_blank_tab(browser: browser)
-  tab.set_frame_rate(4)
-  tab.visit("/{ending}")
-  tab
-}
-
 // Goes to the link in the same tab, or opens it in a new one.
 fn follow_link(tab: BrowserTab, ending: Str) -> BrowserTab {
   if each(false, true) { return open_link(ending) }
   tab.visit("/{ending}")
   tab
-}
-
-fn play(tab: BrowserTab, answers: [Int]) {
-  for step in answers {
-    answer(tab, step)
-    tab.click(css(".controls > button"))
-  }
 }
 
 fn outcomes(tab: BrowserTab) -> List<Text> { tab.texts(css(".tray strong")) }
@@ -48,7 +34,7 @@ test "a friend gets my pebbles from the link that I copied, and a retrial of the
   expect not friend.is_visible(question) and friend.address() == "/"
   expect brief(friend)[0] == "Round 1 of 12" and friend.texts(css(".step")) == ["Step ?", "Step 1"]
 
-  play(friend, [16, 11, 10, 7, 12, 16, 8, 10, 15, 7, 7, 7])
+  play(friend, exact_game)
   expect outcomes(friend) == List.filled(12, "Exact")
   expect retrial(friend) == ["Bumps on reference", "Bumps on yours"]
   expect retrial(mine) == ["Dark color on reference", "Dark color on yours"]

@@ -1,7 +1,7 @@
 import test_tabs { css, wait }
 import ../helpers {
-  answered, brief, exact_tray, open_after, open_with_notebook, pulled_tray, read_notebook,
-  tray_numbers, tumbler, whole_game,
+  answered, brief, exact_game, exact_tray, open_after, open_link, play, open_with_notebook,
+  pulled_tray, read_notebook, tray_numbers, tumbler, whole_game,
 }
 import ../rules/tray { Tray }
 
@@ -66,6 +66,32 @@ test "the chart has a bar for each tray's average miss, oldest first" {
   bars = tab.bounding_boxes(css(".tray-bar .bar"))
   expect bars[..2].map(bar => (24.0 * bar.height / full).round()) == [23.0, 12.0]
   expect bars[2].height == 2 and bars[0].x < bars[1].x < bars[2].x
+}
+
+test "the chart's axis reaches 1 for exact trays, and over ten bars share out their numbers" {
+  (count, numbered): (Int, List<Int>) =
+    each((1, [1]), (10, [1, 2, 3, 4, 5, 6, 7, 8, 9, 10]), (11, [1, 6, 11]))
+
+  filed = List.filled_by(count - 1, i => exact_tray(100 + i))
+  tab = open_with_notebook(filed, answered(Tray(7), exact_game))
+  tab.click("Notebook")
+  expect tab.texts(css(".axis span")) == ["1.0", "0.5", "0.0"]
+  expect tab.count(css(".tray-bar .bar")) == count
+  expect tab.texts(css(".tray-bar span")) == numbered.map(number => "{number}")
+}
+
+test "Clear notebook is disabled until a tray is finished" {
+  tab = open_link("#tray=usual-7")
+  for step in exact_game {
+    tab.type(tumbler, "{step}")
+    tab.click("Notebook")
+    expect tab.is_disabled("Clear notebook")
+    tab.click("Close")
+    play(tab, [step])
+  }
+
+  tab.click("Notebook")
+  expect tab.is_enabled("Clear notebook")
 }
 
 test "a full notebook fits the window's width, and can be closed from its far end" {

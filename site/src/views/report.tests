@@ -1,8 +1,8 @@
 import json
 import test_tabs { css, open_tab }
 import ../helpers {
-  answer, answered, brief, exact_tray, notebook_of, open_after, open_tray, open_with_notebook,
-  pulled_tray, read_notebook, tray_numbers, tumbler, whole_game,
+  answer, answered, brief, exact_game, exact_tray, notebook_of, open_after, open_link, open_tray,
+  open_with_notebook, play, pulled_tray, read_notebook, tray_numbers, tumbler, whole_game,
 }
 import ../rules/plan { Lineup }
 
@@ -34,6 +34,35 @@ test "a whole game ends in a report of what fooled the player" {
   expect brief(tab)[..2] == ["Round 5 of 12", "Stopped 4 steps early"]
   tab.reload()
   expect tab.texts(css(".report h2")) == [headline]
+}
+
+test "a report on the unusual suspects names all three, and a second go adds the notebook's word" {
+  set_time_limit(120s)
+  answers = [16, 11, 10, 5, 9, 14, 10, 13, 17, 10, 4, 7]
+  tab = open_link("#tray=unusual-7")
+  play(tab, answers)
+  expect tab.texts(css(".report h2")) == [
+    "You may have mistaken facets and speckles for shine, and missed the shine behind sunset light.",
+  ]
+  expect tab.texts(css(".report dd")) == ["4", "4", "4", "1.7"]
+  expect tab.texts(css(".verdict")) == [
+    "Facets passed for about 2.0 steps of polish.",
+    "Speckles passed for about 3.0 steps of polish.",
+    "Sunset light hid about 2.0 steps of polish.",
+  ]
+  expect tab.texts(css(".from-notebook")) == []
+
+  tab.visit("/#tray=unusual-7")
+  tab.click("Start a new tray")
+  play(tab, answers)
+  expect tab.texts(css(".from-notebook")) == ["Your notebook says: You mistake speckles for shine."]
+}
+
+// test/refused_copy.mjs has a browser that won't copy them.
+test "the page says that the results are copied" {
+  tab = open_after(exact_game)
+  tab.click("Copy results")
+  expect tab.texts(css(".toast span")) == ["Your results are copied."]
 }
 
 test "a tray's halves are rounded up wherever they're shown" {

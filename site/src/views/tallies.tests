@@ -128,6 +128,22 @@ test "a card draws each pair at its pull, with their average and margin" {
   expect tab.attribute(css(".tallies {bumps} .margin"), "height")?.first_bytes(5) == "46.36"
 }
 
+// test/dot_colors.mjs reads the colors that these classes give.
+test "a pull of over 4 shrinks the scale to fit, and each dot has the tone of its pull" {
+  set_time_limit(120s)
+  tab = open_after([16, 11, 10, 1, 12, 16, 20, 10, 15, 5, 9, 7])
+  tab.click("Notebook")
+  expect tab.texts(css(".tallies {bumps} figcaption")) == ["2 pairs · average +3.5 · margin 16.5"]
+
+  // These dots are pulls of 9, -2 and 0.
+  expect drawn_at(tab, "circle:nth-of-type(1)", "cy") == 4.0
+  expect tab.bounding_box(css(".tallies {bumps} svg")).height == 120
+  expect tab.count(css(".tallies {darkness} circle")) == 1
+  for (card, place, tone) in [(bumps, 1, "over"), (bumps, 2, "early"), (darkness, 1, "exact")] {
+    expect tab.attribute(css(".tallies {card} circle:nth-of-type({place})"), "class") == tone
+  }
+}
+
 test "the thirty-first tray takes the first one's pairs out of the notebook" {
   set_time_limit(120s)
   filed = [pulled_tray(100, :bumps, [8, 8])] + List.filled_by(29, i => exact_tray(101 + i))
