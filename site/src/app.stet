@@ -7,6 +7,7 @@ import ./state/address
 import ./state/filing
 import ./state/game
 import ./state/keys
+import ./state/seeds { RandomSeeds, Seeds }
 import ./views/findings { Findings }
 import ./views/help { HelpButton }
 import ./views/notebook { NotebookButton }
@@ -15,6 +16,8 @@ import ./views/wells { Wells }
 import ./views/workbench { Workbench }
 
 const config = site.Config { base: "./", wasm: ["site/src/render/studio"] }
+
+with Seeds = RandomSeeds {}
 
 view Page() {
   task open_links { await address.watch() }

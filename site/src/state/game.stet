@@ -8,8 +8,9 @@ import ../rules/looks { Factor }
 import ../rules/plan { Lineup }
 import ../rules/tray { Tray }
 import ./filing { Fate }
+import ./seeds { Seeds }
 
-fn new_seed() -> u32 { filing.book.unused_id(u32(Random.below(1 << 32))) }
+fn new_seed() -> u32 { filing.book.unused_id(Seeds.draw()) }
 
 // Earlier versions of the page saved the tray here.
 var older_save = Storage.get(:local, "tray")
