@@ -1,19 +1,14 @@
-// Weighs what the trials say about a suspect.
-//
-// A suspect that looks like shine makes the player stop early when their own pebble wears it, and
-// overpolish when the reference does. A habit of always going too far moves both misses the same
-// way. So trials are counted in pairs, one on each pebble, and only their difference matters.
-import ./polish { first_step, last_step }
+// Weighs what one tray's trials say about a suspect. blame.stet explains gaps and pulls.
+import ./blame { Blame, Gap }
 import ./rounds { Attempt, Miss, Side, Suspect }
 import ./tenths { Tenths }
 
 data Pair { on_yours: Miss, on_reference: Miss }
 
-pub type Verdict = untested | no_clear_effect | looked_shinier | looked_duller
+pub type Verdict = untested | no_clear_effect | blamed(Blame)
 
-// `pull` is the shine that the suspect was given, in steps, added up over all the counted trials.
 // `pairs_agree` is whether each pair pulled, and all of them the same way.
-pub data Finding { key suspect: Suspect, trials: Size, pull: Int, pairs_agree: Bool }
+pub data Finding { key suspect: Suspect, pairs: Size, total_gap: Int, pairs_agree: Bool }
 
 pub fn misses(attempts: [Attempt], suspect: Suspect, wearer: Side) -> List<Miss> {
   spec trials = attempts.filter(it => it.round.kind == :trial(suspect, wearer))
@@ -45,9 +40,6 @@ fn pairs_for(attempts: [Attempt], suspect: Suspect) -> List<Pair> {
     on_reference: reference[i],
   })
 }
-
-// A pair's miss with the suspect on the reference, less its miss with it on the player's pebble.
-pub type Gap = Int where 2 * (first_step - last_step) <= it <= 2 * (last_step - first_step)
 
 pub fn gaps(attempts: [Attempt], suspect: Suspect) -> List<Gap> {
   spec yours = attempts.filter(it => it.round.kind == :trial(suspect, :yours))
@@ -90,30 +82,30 @@ fn weigh(suspect: Suspect, pairs: [Pair]) -> Finding {
   claim (result.verdict() == :untested) == pairs.is_empty()
 
   // A player who misses alike on both pebbles is never told that the suspect fooled them.
-  claim if every pair in pairs { pair.on_yours == pair.on_reference } { not result.has_fooled() }
+  claim if every pair in pairs { pair.on_yours == pair.on_reference } { not result.is_blamed() }
 
   // A player who is pulled by a step and a half in every trial is always told so.
   claim if pairs.size > 0 and every pair in pairs { pair.on_reference - pair.on_yours >= 3 } {
-    result.verdict() == :looked_shinier
+    result.verdict() == :blamed(:passes_for_shine)
   }
 
   claim if pairs.size > 0 and every pair in pairs { pair.on_reference - pair.on_yours <= -3 } {
-    result.verdict() == :looked_duller
+    result.verdict() == :blamed(:hides_shine)
   }
 
   // A verdict always has a pair behind it that differs by three steps.
-  claim if result.verdict() == :looked_shinier {
+  claim if result.verdict() == :blamed(:passes_for_shine) {
     any pair in pairs { pair.on_reference - pair.on_yours >= 3 }
   }
 
-  claim if result.verdict() == :looked_duller {
+  claim if result.verdict() == :blamed(:hides_shine) {
     any pair in pairs { pair.on_reference - pair.on_yours <= -3 }
   }
 
   Finding {
     suspect,
-    trials: 2 * pairs.size,
-    pull: pairs.sum(pair => pair.on_reference - pair.on_yours),
+    pairs: pairs.size,
+    total_gap: pairs.sum(pair => pair.on_reference - pair.on_yours),
     pairs_agree: pairs.all(pair => pair.on_reference > pair.on_yours)
       or pairs.all(pair => pair.on_reference < pair.on_yours),
   }
@@ -192,30 +184,31 @@ pub spec fn Finding.follows_pulls(self, attempts: [Attempt]) -> Bool {
   yours = attempts.filter(it => it.round.kind == :trial(@suspect, :yours))
   reference = attempts.filter(it => it.round.kind == :trial(@suspect, :reference))
   trials = yours.size + reference.size
-  pull =
+  total_gap =
     reference.sum(it => it.answer - it.round.target) - yours.sum(it => it.answer - it.round.target)
   if yours.size == reference.size and trials > 0 {
-    all_shinier = every i, it in yours {
+    all_pull_up = every i, it in yours {
       reference[i].answer - reference[i].round.target > it.answer - it.round.target
     }
 
-    all_duller = every i, it in yours {
+    all_pull_down = every i, it in yours {
       reference[i].answer - reference[i].round.target < it.answer - it.round.target
     }
 
-    @trials == trials
-      and @pull == pull
-      and (@verdict() == :looked_shinier) == (2 * pull >= 3 * trials and all_shinier)
-      and (@verdict() == :looked_duller) == (2 * pull <= -3 * trials and all_duller)
+    2 * @pairs == trials
+      and @total_gap == total_gap
+      and (@verdict() == :blamed(:passes_for_shine))
+        == (2 * total_gap >= 3 * trials and all_pull_up)
+      and (@verdict() == :blamed(:hides_shine)) == (2 * total_gap <= -3 * trials and all_pull_down)
   }
 }
 
 // A player who is told that they were fooled can always find two of their answers that show it.
 pub spec fn Finding.is_borne_out(self, attempts: [Attempt]) -> Bool {
   match @verdict() {
-    :looked_shinier => went_further(attempts, @suspect, :reference, :yours)
-    :looked_duller => went_further(attempts, @suspect, :yours, :reference)
-    else => not @has_fooled()
+    :blamed(:passes_for_shine) => went_further(attempts, @suspect, :reference, :yours)
+    :blamed(:hides_shine) => went_further(attempts, @suspect, :yours, :reference)
+    else => not @is_blamed()
   }
 }
 
@@ -223,7 +216,7 @@ pub spec fn Finding.is_borne_out(self, attempts: [Attempt]) -> Bool {
 pub spec fn Finding.forgives_a_slip(self, attempts: [Attempt]) -> Bool {
   yours = attempts.filter(it => it.round.kind == :trial(@suspect, :yours))
   reference = attempts.filter(it => it.round.kind == :trial(@suspect, :reference))
-  if @has_fooled() and yours.size >= 2 and reference.size >= 2 {
+  if @is_blamed() and yours.size >= 2 and reference.size >= 2 {
     wrong_answers(yours) + wrong_answers(reference) >= 2
   }
 }
@@ -242,27 +235,26 @@ spec fn went_further(attempts: [Attempt], suspect: Suspect, on: Side, than_on: S
   }
 }
 
-// Anyone slips by a step, so a suspect has to be worth a step and a half in an average trial. One
-// large slip can do that much, so its pairs have to agree too.
+// One large slip can make a telling average by itself, so the pairs have to agree too.
 pub fn Finding.verdict(self) -> Verdict {
-  if @trials == 0 { return :untested }
-  if 2 * @pull.abs() < 3 * @trials or not @pairs_agree { return :no_clear_effect }
-  if @pull > 0 { :looked_shinier } else { :looked_duller }
+  if @pairs == 0 { return :untested }
+  if not blame.is_telling(@total_gap, @pairs) or not @pairs_agree { return :no_clear_effect }
+  :blamed(blame.direction(@total_gap))
 }
 
-pub fn Finding.has_fooled(self) -> Bool { @verdict() is :looked_shinier | :looked_duller }
+pub fn Finding.is_blamed(self) -> Bool { @verdict() is :blamed(_) }
 
-// How many steps the suspect moved the player in an average trial, in either direction.
+// The size of the suspect's average pull, whichever way it goes.
 pub fn Finding.strength(self) -> F64 {
   claim result >= 0.0  // So it's never NaN, and findings can be sorted by it.
 
-  if @trials == 0 { 0.0 } else { F64(@pull.abs()) / F64(@trials) }
+  if @pairs == 0 { 0.0 } else { F64(@total_gap.abs()) / F64(2 * @pairs) }
 }
 
 pub fn Finding.rounded_strength(self) -> Tenths {
-  claim if @trials > 0 { result.is_rounded_from(@pull.abs(), @trials) }
+  claim if @pairs > 0 { result.is_rounded_from(@total_gap.abs(), 2 * @pairs) }
 
-  if @trials == 0 { 0 } else { tenths.of_ratio(@pull.abs(), @trials) }
+  if @pairs == 0 { 0 } else { tenths.of_ratio(@total_gap.abs(), 2 * @pairs) }
 }
 
 // The strongest comes first, and ties stay in the order of `suspects`.

@@ -10,15 +10,15 @@ fn verdict_on(on_yours: Int, on_reference: Int) -> Verdict {
 }
 
 test "stopping early on a disguised pebble means that the disguise looked like shine" {
-  expect verdict_on(-3, 2) == :looked_shinier
-  expect verdict_on(3, -2) == :looked_duller
+  expect verdict_on(-3, 2) == :blamed(:passes_for_shine)
+  expect verdict_on(3, -2) == :blamed(:hides_shine)
 }
 
 test "a suspect has to be worth a step and a half" {
   expect verdict_on(-1, 1) == :no_clear_effect
-  expect verdict_on(-2, 1) == :looked_shinier
+  expect verdict_on(-2, 1) == :blamed(:passes_for_shine)
   expect verdict_on(1, -1) == :no_clear_effect
-  expect verdict_on(1, -2) == :looked_duller
+  expect verdict_on(1, -2) == :blamed(:hides_shine)
 }
 
 test "a steady habit changes no verdict" {
@@ -31,7 +31,7 @@ test "a trial doesn't count until it has been tried on the other pebble" {
   expect finding(half, :bumps).verdict() == :untested
   three = [tried(:bumps, :yours, -1), tried(:bumps, :reference, 2), tried(:bumps, :yours, -9)]
   expect finding(three, :bumps)
-    == Finding { suspect: :bumps, trials: 2, pull: 3, pairs_agree: true }
+    == Finding { suspect: :bumps, pairs: 1, total_gap: 3, pairs_agree: true }
 }
 
 test "suspects are ranked by their average pull, whichever way it goes" {

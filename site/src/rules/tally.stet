@@ -1,24 +1,13 @@
-// Adds up a suspect's pairs of trials over several trays.
-//
-// A pair's pull is half of its gap. Verdicts are worked out from the gaps, in whole numbers, so
-// that a tie is never decided by rounding.
-import ./evidence { Gap }
+// Adds up a suspect's pairs of trials over several trays. blame.stet explains gaps and pulls.
+import ./blame { Blame, Gap, telling_gap }
+import ./evidence
 import ./rounds { Suspect }
 import ./tenths { Tenths }
 import ./tray { Tray }
 
 const pairs_needed = 4
 
-// A gap of three is a pull of a step and a half.
-const telling_gap = 3
-pub const telling_pull = F64(telling_gap) / 2.0
-
-pub type Verdict =
-  | needs_more(pairs: Int)
-  | passes_for_shine
-  | hides_shine
-  | sways_little
-  | unsettled
+pub type Verdict = needs_more(pairs: Int) | blamed(Blame) | sways_little | unsettled
 
 pub data Tally { key suspect: Suspect, gaps: List<Gap> }
 
@@ -29,11 +18,11 @@ pub fn tally(trays: [Tray], suspect: Suspect) -> Tally {
   Tally { suspect, gaps: trays.flat_map(tray => evidence.gaps(tray.attempts, suspect)) }
 }
 
-fn Tally.total(self) -> Int { @gaps.sum(gap => Int(gap)) }
+fn Tally.total_gap(self) -> Int { @gaps.sum(gap => Int(gap)) }
 
 // This is n(n - 1) times the sample variance of the n gaps.
 fn Tally.scatter(self) -> Int {
-  @gaps.size * @gaps.sum(gap => Int(gap) * gap) - @total() * @total()
+  @gaps.size * @gaps.sum(gap => Int(gap) * gap) - @total_gap() * @total_gap()
 }
 
 // Compares the margin with `size` / 2n, by squaring both and multiplying out their divisors. The
@@ -51,23 +40,23 @@ fn Tally.lead_over_margin(self, size: Int) -> Int {
 pub fn Tally.verdict(self) -> Verdict {
   spec n = @gaps.size
   spec sum = @gaps.sum(gap => Int(gap))
-  spec is_telling = sum.abs() >= 3 * n and margin_is_under(@gaps, sum.abs())
+  spec is_blame_due = sum.abs() >= 3 * n and margin_is_under(@gaps, sum.abs())
   claim if n < 4 { result == :needs_more(4 - n) } else { result is not :needs_more(_) }
-  claim (result == :passes_for_shine) == (n >= 4 and is_telling and sum > 0)
-  claim (result == :hides_shine) == (n >= 4 and is_telling and sum < 0)
+  claim (result == :blamed(:passes_for_shine)) == (n >= 4 and is_blame_due and sum > 0)
+  claim (result == :blamed(:hides_shine)) == (n >= 4 and is_blame_due and sum < 0)
   claim (result == :sways_little) == (n >= 4 and margin_is_under(@gaps, 3 * n - sum.abs()))
 
   // One pair, however far it pulls, is never enough for blame.
-  claim if result is :passes_for_shine | :hides_shine { @gaps.count(gap => gap != 0) >= 2 }
+  claim if result is :blamed(_) { @gaps.count(gap => gap != 0) >= 2 }
 
   proof one_gap_is_all_scatter(@gaps)
   if @gaps.size < pairs_needed { return :needs_more(pairs_needed - @gaps.size) }
 
   // Over 2n, these are the average's size and how far that falls short of a step and a half.
-  size = @total().abs()
+  size = @total_gap().abs()
   shortfall = telling_gap * @gaps.size - size
-  if shortfall <= 0 and @lead_over_margin(size) > 0 {
-    return if @total() > 0 { :passes_for_shine } else { :hides_shine }
+  if blame.is_telling(@total_gap(), @gaps.size) and @lead_over_margin(size) > 0 {
+    return :blamed(blame.direction(@total_gap()))
   }
 
   if shortfall > 0 and @lead_over_margin(shortfall) > 0 { :sways_little } else { :unsettled }
@@ -112,7 +101,7 @@ pub proof fn gaps_take_wrong_answers(trays: [Tray], suspect: Suspect) {
   if trays.size > 0 { gaps_take_wrong_answers(trays[..trays.size - 1], suspect) }
 }
 
-pub fn Tally.is_blamed(self) -> Bool { @verdict() is :passes_for_shine | :hides_shine }
+pub fn Tally.is_blamed(self) -> Bool { @verdict() is :blamed(_) }
 
 // These two are the figures on a card, in steps.
 pub fn Tally.rounded_average(self) -> Tenths? {
@@ -121,7 +110,7 @@ pub fn Tally.rounded_average(self) -> Tenths? {
     shown.is_rounded_from(@gaps.sum(gap => Int(gap)), 2 * @gaps.size)
   }
 
-  if @gaps.is_empty() { none } else { tenths.of_ratio(@total(), 2 * @gaps.size) }
+  if @gaps.is_empty() { none } else { tenths.of_ratio(@total_gap(), 2 * @gaps.size) }
 }
 
 pub fn Tally.rounded_margin(self) -> Tenths? {
@@ -146,7 +135,7 @@ pub fn Tally.rounded_margin(self) -> Tenths? {
 pub fn Tally.pulls(self) -> List<F64> { @gaps.map(gap => F64(gap) / 2.0) }
 
 pub fn Tally.average(self) -> F64? {
-  if @gaps.is_empty() { none } else { F64(@total()) / F64(2 * @gaps.size) }
+  if @gaps.is_empty() { none } else { F64(@total_gap()) / F64(2 * @gaps.size) }
 }
 
 pub fn Tally.margin(self) -> F64? {

@@ -10,17 +10,22 @@ test "a tie goes the way that the rule says, on either side of zero" {
   (gaps, verdict): (List<Gap>, Verdict) = each(
     ([], :needs_more(4)),
     ([20, 20, 20], :needs_more(1)),
-    ([3, 3, 3, 3], :passes_for_shine),
+    ([3, 3, 3, 3], :blamed(:passes_for_shine)),
     ([3, 3, 3, 2], :unsettled),
     ([6, 6, 6, 0], :unsettled),
-    ([6, 6, 6, 1], :passes_for_shine),
+    ([6, 6, 6, 1], :blamed(:passes_for_shine)),
     ([2, 2, 2, 2], :sways_little),
     ([2, 0, 0, 0], :sways_little),
     ([3, 0, 0, 0], :unsettled),
     ([12, 0, 0, 0], :unsettled),
   )
 
-  mirrored: Verdict = if verdict == :passes_for_shine { :hides_shine } else { verdict }
+  mirrored: Verdict = if verdict == :blamed(:passes_for_shine) {
+    :blamed(:hides_shine)
+  } else {
+    verdict
+  }
+
   expect tally_of(gaps).verdict() == verdict
   expect tally_of(gaps.map(gap => -gap)).verdict() == mirrored
 }
@@ -57,7 +62,7 @@ const hair = 0.000000001
 fn model_verdict(pairs: Int, average: F64, margin: F64) -> Verdict {
   if pairs < 4 { return :needs_more(4 - pairs) }
   if average.abs() > 1.5 - hair and average.abs() > margin + hair {
-    return if average < 0.0 { :hides_shine } else { :passes_for_shine }
+    return if average < 0.0 { :blamed(:hides_shine) } else { :blamed(:passes_for_shine) }
   }
 
   if average.abs() + margin < 1.5 - hair { :sways_little } else { :unsettled }

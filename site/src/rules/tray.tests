@@ -25,9 +25,10 @@ test "a tray finds a player's one weakness, and tries it again" (seed: u32, line
   expect tray.attempts.size == 12 and tray.exact_matches() == 8 and tray.average_miss() == 1.0
   for found in tray.findings() {
     if found.suspect == weakness {
-      expect (found.verdict(), found.trials, found.strength()) == (:looked_shinier, 4, 3.0)
+      expect (found.verdict(), found.pairs, found.strength())
+        == (:blamed(:passes_for_shine), 2, 3.0)
     } else {
-      expect (found.verdict(), found.trials) == (:no_clear_effect, 2)
+      expect (found.verdict(), found.pairs) == (:no_clear_effect, 1)
     }
   }
 }
@@ -64,7 +65,7 @@ test "nothing is blamed if the answers depend only on the match and the start" (
     seen = lowest_answer + rises[..round.target - rounds.lowest_target].sum(rise => Int(rise))
     answer = polish.nearest_step(if round.start == :glassy { seen + lag } else { seen })
     tray.record(Attempt { round, answer })
-    expect not tray.findings().any(found => found.has_fooled())
+    expect not tray.findings().any(found => found.is_blamed())
   }
 }
 
@@ -79,7 +80,7 @@ test "answers that are off at random get a suspect blamed in this many trays out
       tray.record(Attempt { round, answer: polish.nearest_step(round.target + miss) })
     }
 
-    if tray.findings().any(found => found.has_fooled()) { blamed += 1 }
+    if tray.findings().any(found => found.is_blamed()) { blamed += 1 }
   }
 
   expect (blamed + 100) / 200 == percent
@@ -91,35 +92,36 @@ test "any answers get the retrial, verdicts and totals that a plain tally gives"
   lineup: Lineup,
   answers: [Step; 12],
 ) {
-  var tray = Tray(seed, lineup: lineup), pulls = List<Int>(), misses = List<Int>()
+  var tray = Tray(seed, lineup: lineup), credits = List<Int>(), misses = List<Int>()
   for answer in answers {
     round = tray.next_round() else panic("there's room")
     tray.record(Attempt { round, answer })
     miss = answer - round.target
     misses.push(miss)
-    pulls.push(if round.kind is :trial(_, :yours) { -miss } else { miss })
+
+    // This is how much shine the answer gives its round's suspect.
+    credits.push(if round.kind is :trial(_, :yours) { -miss } else { miss })
   }
 
-  first_pulls = [pulls[3] + pulls[6], pulls[4] + pulls[7], pulls[5] + pulls[8]]
+  first_gaps = [credits[3] + credits[6], credits[4] + credits[7], credits[5] + credits[8]]
   var strongest = 0
-  for card, pull in first_pulls {
-    if pull.abs() > first_pulls[strongest].abs() { strongest = card }
+  for card, gap in first_gaps {
+    if gap.abs() > first_gaps[strongest].abs() { strongest = card }
   }
 
   for card, found in tray.findings() {
-    var pairs: List<Int> = [first_pulls[card]]
-    if card == strongest { pairs.push(pulls[9] + pulls[10]) }
-    trials = 2 * pairs.size
-    average = F64(pairs.sum()) / F64(trials)
-    verdict: Verdict = if average >= 1.5 and pairs.all(pull => pull > 0) {
-      :looked_shinier
-    } else if average <= -1.5 and pairs.all(pull => pull < 0) {
-      :looked_duller
+    var gaps: List<Int> = [first_gaps[card]]
+    if card == strongest { gaps.push(credits[9] + credits[10]) }
+    average = F64(gaps.sum()) / F64(2 * gaps.size)
+    verdict: Verdict = if average >= 1.5 and gaps.all(gap => gap > 0) {
+      :blamed(:passes_for_shine)
+    } else if average <= -1.5 and gaps.all(gap => gap < 0) {
+      :blamed(:hides_shine)
     } else {
       :no_clear_effect
     }
 
-    expect (found.trials, found.strength(), found.verdict()) == (trials, average.abs(), verdict)
+    expect (found.pairs, found.strength(), found.verdict()) == (gaps.size, average.abs(), verdict)
   }
 
   expect tray.exact_matches() == misses.count(miss => miss == 0)

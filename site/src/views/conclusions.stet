@@ -1,6 +1,8 @@
 // What the page says about a tray's findings, and about the notebook's.
-import ../rules/evidence { Finding, Verdict }
+import ../rules/blame { Blame }
+import ../rules/evidence { Finding }
 import ../rules/links
+import ../rules/rounds { Suspect }
 import ../rules/tally { Tally }
 import ../rules/tenths { Tenths }
 import ../rules/tray { Tray }
@@ -10,36 +12,21 @@ pub fn listed(words: [Str]) -> Text {
   "{words[..words.size - 1].join(", ")} and {words[words.size - 1]}"
 }
 
-pub fn verdict(found: Finding) -> Text {
+pub fn tray_verdict(found: Finding) -> Text {
   (label, amount) = (found.suspect.label, found.rounded_strength())
   match found.verdict() {
     :untested => "Still to be tried on both pebbles."
     :no_clear_effect => "No clear sign that this fooled you."
-    :looked_shinier => "{label} passed for about {amount} steps of polish."
-    :looked_duller => "{label} hid about {amount} steps of polish."
-  }
-}
-
-fn culprits(findings: [Finding], wanted: Verdict) -> Text {
-  listed(findings.filter(found => found.verdict() == wanted).map(found => found.suspect.noun))
-}
-
-pub fn headline(findings: [Finding]) -> Text {
-  (shinier, duller) = (culprits(findings, :looked_shinier), culprits(findings, :looked_duller))
-  match (shinier.is_empty(), duller.is_empty()) {
-    (true, true) => "No disguise clearly fooled you."
-    (false, true) => "You may have mistaken {shinier} for shine."
-    (true, false) => "You may have missed the shine behind {duller}."
-    (false, false) =>
-      "You may have mistaken {shinier} for shine, and missed the shine behind {duller}."
+    :blamed(:passes_for_shine) => "{label} passed for about {amount} steps of polish."
+    :blamed(:hides_shine) => "{label} hid about {amount} steps of polish."
   }
 }
 
 pub fn notebook_verdict(found: Tally) -> Text {
   match found.verdict() {
     :needs_more(pairs) => "Needs {pairs.with_noun("more pair", "more pairs")} of trials."
-    :passes_for_shine => "Passes for {worth(found)}."
-    :hides_shine => "Hides {worth(found)}."
+    :blamed(:passes_for_shine) => "Passes for {worth(found)}."
+    :blamed(:hides_shine) => "Hides {worth(found)}."
     :sways_little => "This sways you little, if at all."
     :unsettled => "Not settled yet."
   }
@@ -61,18 +48,35 @@ pub fn figures(found: Tally) -> Text {
   if found.rounded_margin() is some(margin) { "{start} · margin {margin}" } else { start }
 }
 
-fn blamed(tallies: [Tally], wanted: tally.Verdict) -> Text {
-  listed(tallies.filter(found => found.verdict() == wanted).map(found => found.suspect.noun))
+// One tray is only a hint, so its headline hedges where the notebook's doesn't.
+table Judge | you: Str       | mistake: Str | miss: Str | blames_nothing: Str {
+  tray      | "You may have" | "mistaken"   | "missed"  | "No disguise clearly fooled you."
+  notebook  | "You"          | "mistake"    | "miss"    | "Nothing is known to fool you yet."
+}
+
+// `culprits` gives the suspects that the judge blames in one way.
+fn headline(judge: Judge, culprits: fn(Blame) -> List<Suspect>) -> Text {
+  passing = listed(culprits(:passes_for_shine).map(suspect => suspect.noun))
+  hiding = listed(culprits(:hides_shine).map(suspect => suspect.noun))
+  mistook = "{judge.mistake} {passing} for shine"
+  missed = "{judge.miss} the shine behind {hiding}"
+  match (passing.is_empty(), hiding.is_empty()) {
+    (true, true) => judge.blames_nothing
+    (false, true) => "{judge.you} {mistook}."
+    (true, false) => "{judge.you} {missed}."
+    (false, false) => "{judge.you} {mistook}, and {missed}."
+  }
+}
+
+pub fn tray_headline(findings: [Finding]) -> Text {
+  headline(:tray, way => findings.filter(it => it.verdict() == :blamed(way)).map(it => it.suspect))
 }
 
 pub fn notebook_headline(tallies: [Tally]) -> Text {
-  (shinier, duller) = (blamed(tallies, :passes_for_shine), blamed(tallies, :hides_shine))
-  match (shinier.is_empty(), duller.is_empty()) {
-    (true, true) => "Nothing is known to fool you yet."
-    (false, true) => "You mistake {shinier} for shine."
-    (true, false) => "You miss the shine behind {duller}."
-    (false, false) => "You mistake {shinier} for shine, and miss the shine behind {duller}."
-  }
+  headline(
+    :notebook,
+    way => tallies.filter(it => it.verdict() == :blamed(way)).map(it => it.suspect),
+  )
 }
 
 // A report quotes the notebook only when that blames something.
@@ -91,7 +95,7 @@ pub fn summary(results: Tray, tallies: [Tally], address: Str) -> Text {
     How Polished Is That Pebble?
     {results.attempts.map(attempt => dot(attempt.miss())).join("")}
     {results.exact_matches()} exact, and {results.rounded_average_miss()} steps off on average.
-    “{headline(results.findings())}”
+    “{tray_headline(results.findings())}”
     """
 
   if notebook_line(tallies) is some(line) { text.add("\n{line}") }

@@ -1,16 +1,16 @@
 import ../helpers { answered, notebook_of }
-import ../rules/evidence { Gap }
+import ../rules/blame { Gap }
 import ../rules/plan { Lineup }
 import ../rules/polish { Step }
 
 test "a headline that names a suspect only says that it may have fooled the player" {
   findings = Tray(7).findings().map(found => {
-    Finding { ..found, trials: 2, pull: each(-3, 0, 3), pairs_agree: true }
+    Finding { ..found, pairs: 1, total_gap: each(-3, 0, 3), pairs_agree: true }
   })
 
-  said = headline(findings)
-  expect findings.all(found => said.contains(found.suspect.noun) == found.has_fooled())
-  expect said.starts_with("You may have ") == findings.any(found => found.has_fooled())
+  said = tray_headline(findings)
+  expect findings.all(found => said.contains(found.suspect.noun) == found.is_blamed())
+  expect said.starts_with("You may have ") == findings.any(found => found.is_blamed())
 }
 
 test "the notebook's headline names every suspect that it blames, each the right way round" {

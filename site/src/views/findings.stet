@@ -13,7 +13,7 @@ const sample_step = 11
 pub view Findings(results: Tray) {
   <section class="findings" aria-label="The suspects">
     for found in results.findings() {
-      <article class.guilty={found.has_fooled()}>
+      <article class.guilty={found.is_blamed()}>
         <header>
           <div>
             <span class="eyebrow">"{found.suspect.factor.label} suspect"</span>
@@ -21,7 +21,7 @@ pub view Findings(results: Tray) {
           </div>
           <Sample suspect={found.suspect}/>
         </header>
-        <p class="verdict">{conclusions.verdict(found)}</p>
+        <p class="verdict">{conclusions.tray_verdict(found)}</p>
         <Trials suspect={found.suspect} attempts={results.attempts}/>
       </article>
     }

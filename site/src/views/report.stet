@@ -18,7 +18,7 @@ fn copy_summary(results: Tray) {
 pub view Report(results: Tray) {
   <section class="report" aria-label="Your results">
     <span class="eyebrow">"Your tray is full"</span>
-    <h2 tabindex="-1" autofocus>{conclusions.headline(results.findings())}</h2>
+    <h2 tabindex="-1" autofocus>{conclusions.tray_headline(results.findings())}</h2>
     if conclusions.notebook_line(filing.tallies) is some(line) {
       <p class="from-notebook">{line}</p>
     }

@@ -1,5 +1,6 @@
 // The notebook's card for each suspect.
-import ../rules/tally { Tally, telling_pull }
+import ../rules/blame { telling_gap }
+import ../rules/tally { Tally }
 import ./conclusions
 import ./findings { SuspectPebble }
 
@@ -30,6 +31,7 @@ pub view Tallies(tallies: List<Tally>) {
   }
 }
 
+const telling_pull = F64(telling_gap) / 2.0
 const chart_height = 120.0
 
 // How far down the chart a pull is drawn. The edges are left for the labels.
