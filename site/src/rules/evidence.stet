@@ -1,7 +1,7 @@
 // Weighs what one tray's trials say about a suspect. blame.stet explains gaps and pulls.
 import ./blame { Blame, Gap }
+import ./figures { Ratio }
 import ./rounds { Attempt, Miss, Side, Suspect }
-import ./tenths { Tenths }
 
 data Pair { on_yours: Miss, on_reference: Miss }
 
@@ -124,10 +124,10 @@ pub fn finding(attempts: [Attempt], suspect: Suspect) -> Finding {
     misses(attempts, suspect, :yours),
     misses(attempts, suspect, :reference),
   )
-  proof two_pulls_take_two_misses(
-    attempts.filter(it => it.round.kind == :trial(suspect, :yours)),
-    attempts.filter(it => it.round.kind == :trial(suspect, :reference)),
-  )
+  spec yours = attempts.filter(it => it.round.kind == :trial(suspect, :yours))
+  spec reference = attempts.filter(it => it.round.kind == :trial(suspect, :reference))
+  proof two_pulls_take_two_misses(yours, reference)
+  proof pairing_keeps_directions(pairs, yours, reference)
   weigh(suspect, pairs)
 }
 
@@ -137,6 +137,25 @@ proof fn two_pulls_take_two_misses(yours: [Attempt], reference: [Attempt]) {
       and yours[0].miss() != reference[0].miss()
       and yours[1].miss() != reference[1].miss() {
     wrong_answers(yours) + wrong_answers(reference) >= 2
+  }
+}
+
+proof fn pairing_keeps_directions(pairs: [Pair], yours: [Attempt], reference: [Attempt]) {
+  require pairs.size == min(yours.size, reference.size)
+  require every i, pair in pairs {
+    pair.on_yours == yours[i].miss() and pair.on_reference == reference[i].miss()
+  }
+
+  claim if yours.size == reference.size {
+    pairs.all(pair => pair.on_reference > pair.on_yours) == every i, it in yours {
+      reference[i].answer - reference[i].round.target > it.answer - it.round.target
+    }
+  }
+
+  claim if yours.size == reference.size {
+    pairs.all(pair => pair.on_reference < pair.on_yours) == every i, it in yours {
+      reference[i].answer - reference[i].round.target < it.answer - it.round.target
+    }
   }
 }
 
@@ -245,23 +264,23 @@ pub fn Finding.verdict(self) -> Verdict {
 pub fn Finding.is_blamed(self) -> Bool { @verdict() is :blamed(_) }
 
 // The size of the suspect's average pull, whichever way it goes.
-pub fn Finding.strength(self) -> F64 {
-  claim result >= 0.0  // So it's never NaN, and findings can be sorted by it.
+pub fn Finding.strength(self) -> Ratio {
+  claim result.to_float() >= 0.0
+  claim if @pairs > 0 {
+    result.top == @total_gap.abs() and result.bottom == 2 * @pairs
+  }
 
-  if @pairs == 0 { 0.0 } else { F64(@total_gap.abs()) / F64(2 * @pairs) }
-}
-
-pub fn Finding.rounded_strength(self) -> Tenths {
-  claim if @pairs > 0 { result.is_rounded_from(@total_gap.abs(), 2 * @pairs) }
-
-  if @pairs == 0 { 0 } else { tenths.of_ratio(@total_gap.abs(), 2 * @pairs) }
+  if @pairs == 0 { return Ratio { top: 0, bottom: 1 } }
+  Ratio { top: @total_gap.abs(), bottom: 2 * @pairs }
 }
 
 // The strongest comes first, and ties stay in the order of `suspects`.
 pub fn ranked(attempts: [Attempt], suspects: [Suspect]) -> List<Finding> {
   claim every suspect in suspects {
-    finding(attempts, suspect).strength() <= result[0].strength()
+    finding(attempts, suspect).strength().to_float() <= result[0].strength().to_float()
   }
 
-  suspects.map(suspect => finding(attempts, suspect)).sorted_by(found => -found.strength())
+  suspects
+    .map(suspect => finding(attempts, suspect))
+    .sorted_by(found => -found.strength().to_float())
 }

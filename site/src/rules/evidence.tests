@@ -38,6 +38,6 @@ test "suspects are ranked by their average pull, whichever way it goes" {
   bumps = [tried(:bumps, :yours, -2), tried(:bumps, :reference, 2)]
   cloud = [tried(:cloud, :yours, 3), tried(:cloud, :reference, -3)]
   found = ranked(bumps[..] + cloud + bumps, [:darkness, :bumps, :cloud])
-  expect found.map(it => (it.suspect, it.strength()))
+  expect found.map(it => (it.suspect, it.strength().to_float()))
     == [(:cloud, 3.0), (:bumps, 2.0), (:darkness, 0.0)]
 }

@@ -1,8 +1,8 @@
 // Adds up a suspect's pairs of trials over several trays. blame.stet explains gaps and pulls.
 import ./blame { Blame, Gap, telling_gap }
 import ./evidence
+import ./figures { Ratio, Root }
 import ./rounds { Suspect }
-import ./tenths { Tenths }
 import ./tray { Tray }
 
 const pairs_needed = 4
@@ -20,21 +20,41 @@ pub fn tally(trays: [Tray], suspect: Suspect) -> Tally {
 
 fn Tally.total_gap(self) -> Int { @gaps.sum(gap => Int(gap)) }
 
-// This is n(n - 1) times the sample variance of the n gaps.
-fn Tally.scatter(self) -> Int {
-  @gaps.size * @gaps.sum(gap => Int(gap) * gap) - @total_gap() * @total_gap()
+// Each pair's pull, in steps. A float holds a half exactly.
+pub fn Tally.pulls(self) -> List<F64> { @gaps.map(gap => F64(gap) / 2.0) }
+
+// The average pull, in steps.
+pub fn Tally.average(self) -> Ratio? {
+  claim (result is none) == @gaps.is_empty()
+  claim if result is some(average) {
+    average.top == @gaps.sum(gap => Int(gap)) and average.bottom == 2 * @gaps.size
+  }
+
+  if @gaps.is_empty() { none } else { Ratio { top: @total_gap(), bottom: 2 * @gaps.size } }
 }
 
-// Compares the margin with `size` / 2n, by squaring both and multiplying out their divisors. The
-// result is positive if the margin is the smaller.
-fn Tally.lead_over_margin(self, size: Int) -> Int {
-  claim if @gaps.size > 0 and size >= 0 { (result > 0) == margin_is_under(@gaps, size) }
+// The margin is three times the pulls' sample standard deviation, over the square root of their
+// number. So its square is nine times their variance, over their number.
+pub fn Tally.margin(self) -> Root? {
+  spec n = @gaps.size
+  spec sum = @gaps.sum(gap => Int(gap))
+  claim (result is none) == (n < 2)
+  claim if result is some(margin) {
+    margin.rounded().is_rounded_from_root(9 * squares_about(@gaps, n, sum), 4 * n * n * (n - 1) * n)
+  }
 
-  spec (n, sum) = (@gaps.size, @gaps.sum(gap => Int(gap)))
-  spec scatter = n * @gaps.sum(gap => Int(gap) * gap) - sum * sum
+  pairs: Int = @gaps.size
+  if pairs < 2 { return none }
   proof squares_expand(@gaps, n, sum)
-  proof scaling_keeps_order(n, 9 * scatter, size * size * (n - 1))
-  size * size * (@gaps.size - 1) - 9 * @scatter()
+
+  // A pull is half of a gap, so the pulls have a quarter of the gaps' variance.
+  variance = Ratio {
+    top: pairs * @gaps.sum(gap => Int(gap) * gap) - @total_gap() * @total_gap(),
+    bottom: 4 * pairs * (pairs - 1),
+  }
+
+  prove 9 * squares_about(@gaps, n, sum) == 9 * variance.top * n
+  Root { square: Ratio { top: 9 * variance.top, bottom: variance.bottom * pairs } }
 }
 
 pub fn Tally.verdict(self) -> Verdict {
@@ -52,14 +72,28 @@ pub fn Tally.verdict(self) -> Verdict {
   proof one_gap_is_all_scatter(@gaps)
   if @gaps.size < pairs_needed { return :needs_more(pairs_needed - @gaps.size) }
 
-  // Over 2n, these are the average's size and how far that falls short of a step and a half.
-  size = @total_gap().abs()
-  shortfall = telling_gap * @gaps.size - size
-  if blame.is_telling(@total_gap(), @gaps.size) and @lead_over_margin(size) > 0 {
+  // These are the average's size, and how far that falls short of a step and a half.
+  size = Ratio { top: @total_gap().abs(), bottom: 2 * @gaps.size }
+  shortfall = Ratio { ..size, top: telling_gap * @gaps.size - size.top }
+  if blame.is_telling(@total_gap(), @gaps.size) and @has_margin_under(size) {
     return :blamed(blame.direction(@total_gap()))
   }
 
-  if shortfall > 0 and @lead_over_margin(shortfall) > 0 { :sways_little } else { :unsettled }
+  if @has_margin_under(shortfall) { :sways_little } else { :unsettled }
+}
+
+pub fn Tally.is_blamed(self) -> Bool { @verdict() is :blamed(_) }
+
+fn Tally.has_margin_under(self, limit: Ratio) -> Bool {
+  spec n = @gaps.size
+  claim if n > 0 and limit.bottom == 2 * n { result == margin_is_under(@gaps, limit.top) }
+
+  spec sum = @gaps.sum(gap => Int(gap))
+  spec scatter = n * @gaps.sum(gap => Int(gap) * gap) - sum * sum
+  proof squares_expand(@gaps, n, sum)
+  proof scaling_keeps_order(n, 9 * scatter, limit.top * limit.top * (n - 1))
+  proof scaling_keeps_order(4 * n * n, 9 * scatter, limit.top * limit.top * (n - 1))
+  @margin() is some(margin) and margin.is_under(limit)
 }
 
 // Whether the margin is under `limit` / 2n. Each pull is (n × gap - sum) / 2n from the average.
@@ -99,46 +133,4 @@ pub proof fn gaps_take_wrong_answers(trays: [Tray], suspect: Suspect) {
     <= trays.sum(tray => evidence.wrong_answers(tray.attempts))
 
   if trays.size > 0 { gaps_take_wrong_answers(trays[..trays.size - 1], suspect) }
-}
-
-pub fn Tally.is_blamed(self) -> Bool { @verdict() is :blamed(_) }
-
-// These two are the figures on a card, in steps.
-pub fn Tally.rounded_average(self) -> Tenths? {
-  claim (result is none) == @gaps.is_empty()
-  claim if result is some(shown) {
-    shown.is_rounded_from(@gaps.sum(gap => Int(gap)), 2 * @gaps.size)
-  }
-
-  if @gaps.is_empty() { none } else { tenths.of_ratio(@total_gap(), 2 * @gaps.size) }
-}
-
-pub fn Tally.rounded_margin(self) -> Tenths? {
-  spec n = @gaps.size
-  spec sum = @gaps.sum(gap => Int(gap))
-  claim (result is none) == (n < 2)
-
-  // The margin's square is nine times the pulls' sample variance, over n.
-  claim if result is some(shown) {
-    shown.is_rounded_from_root(9 * squares_about(@gaps, n, sum), 4 * n * n * (n - 1) * n)
-  }
-
-  pairs: Int = @gaps.size
-  if pairs < 2 { return none }
-  (top, bottom) = (9 * @scatter(), 4 * pairs * pairs * (pairs - 1))
-  proof squares_expand(@gaps, n, sum)
-  prove 9 * squares_about(@gaps, n, sum) == top * n
-  tenths.of_root(top, bottom)
-}
-
-// The rest are in steps, and only for drawing.
-pub fn Tally.pulls(self) -> List<F64> { @gaps.map(gap => F64(gap) / 2.0) }
-
-pub fn Tally.average(self) -> F64? {
-  if @gaps.is_empty() { none } else { F64(@total_gap()) / F64(2 * @gaps.size) }
-}
-
-pub fn Tally.margin(self) -> F64? {
-  if @gaps.size < 2 { return none }
-  3.0 * (F64(@scatter()) / F64(@gaps.size - 1)).sqrt() / F64(2 * @gaps.size)
 }

@@ -103,9 +103,9 @@ test "a notebook's tallies are those that the textbook formulas give for its new
       margin = 3.0 * deviation / n.sqrt()
       expect found.pulls() == pulls
         and found.verdict() == model_verdict(pulls.size, average, margin)
-      expect found.average() == if pulls.size > 0 { some(average) } else { none }
+      expect found.average()?.to_float() == if pulls.size > 0 { some(average) } else { none }
       expect (found.margin() is none) == (pulls.size < 2)
-      if found.margin() is some(given) { expect (given - margin).abs() < hair }
+      if found.margin() is some(given) { expect (given.to_float() - margin).abs() < hair }
       _ = verdicts.add(found.verdict())
     }
   }

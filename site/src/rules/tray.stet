@@ -1,9 +1,9 @@
 // The tray holds the results of one game.
 import json { Json }
 import ./evidence { Finding }
+import ./figures { Ratio }
 import ./plan { Lineup }
 import ./rounds { Attempt, Round, Side, Suspect }
-import ./tenths { Tenths }
 
 pub const well_count = 12
 
@@ -45,8 +45,8 @@ pub fn Tray.next_round(self) -> Round? {
   // The retrial is of one of the tray's own suspects, and no other has pulled the player further.
   claim if @attempts.size is 9 | 10 and result?.kind is some(:trial(suspect, _)) {
     @lineup.suspects.has(suspect) and every other in @lineup.suspects {
-      evidence.finding(@attempts, other).strength()
-        <= evidence.finding(@attempts, suspect).strength()
+      evidence.finding(@attempts, other).strength().to_float()
+        <= evidence.finding(@attempts, suspect).strength().to_float()
     }
   }
 
@@ -139,14 +139,10 @@ pub fn Tray.overpolished(self) -> Int { @attempts.count(attempt => attempt.miss(
 
 pub fn Tray.stopped_early(self) -> Int { @attempts.count(attempt => attempt.miss() < 0) }
 
-fn Tray.total_miss(self) -> Int { @attempts.sum(attempt => attempt.miss().abs()) }
-
-pub fn Tray.average_miss(self) -> F64 { F64(@total_miss()) / F64(max(@attempts.size, 1)) }
-
-pub fn Tray.rounded_average_miss(self) -> Tenths {
+pub fn Tray.average_miss(self) -> Ratio {
   claim if @is_full() {
-    result.is_rounded_from(@attempts.sum(it => (it.answer - it.round.target).abs()), 12)
+    result.top == @attempts.sum(it => (it.answer - it.round.target).abs()) and result.bottom == 12
   }
 
-  tenths.of_ratio(@total_miss(), max(@attempts.size, 1))
+  Ratio { top: @attempts.sum(attempt => attempt.miss().abs()), bottom: max(@attempts.size, 1) }
 }

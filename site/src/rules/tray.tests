@@ -22,10 +22,12 @@ fn played(seed: u32, lineup: Lineup, weakness: Suspect) -> Tray {
 test "a tray finds a player's one weakness, and tries it again" (seed: u32, lineup: Lineup) {
   weakness = lineup.suspects[each(0..3)]
   tray = played(seed, lineup, weakness)
-  expect tray.attempts.size == 12 and tray.exact_matches() == 8 and tray.average_miss() == 1.0
+  expect tray.attempts.size == 12
+    and tray.exact_matches() == 8
+    and tray.average_miss().to_float() == 1.0
   for found in tray.findings() {
     if found.suspect == weakness {
-      expect (found.verdict(), found.pairs, found.strength())
+      expect (found.verdict(), found.pairs, found.strength().to_float())
         == (:blamed(:passes_for_shine), 2, 3.0)
     } else {
       expect (found.verdict(), found.pairs) == (:no_clear_effect, 1)
@@ -121,13 +123,14 @@ test "any answers get the retrial, verdicts and totals that a plain tally gives"
       :no_clear_effect
     }
 
-    expect (found.pairs, found.strength(), found.verdict()) == (gaps.size, average.abs(), verdict)
+    expect (found.pairs, found.strength().to_float(), found.verdict())
+      == (gaps.size, average.abs(), verdict)
   }
 
   expect tray.exact_matches() == misses.count(miss => miss == 0)
   expect tray.overpolished() == misses.count(miss => miss > 0)
   expect tray.stopped_early() == misses.count(miss => miss < 0)
-  expect tray.average_miss() == F64(misses.sum(miss => miss.abs())) / 12.0
+  expect tray.average_miss().to_float() == F64(misses.sum(miss => miss.abs())) / 12.0
 }
 
 test "rounds change three things, then none, then one at a time, then three" (

@@ -1,10 +1,10 @@
 // What the page says about a tray's findings, and about the notebook's.
 import ../rules/blame { Blame }
 import ../rules/evidence { Finding }
+import ../rules/figures { Ratio, Tenths }
 import ../rules/links
 import ../rules/rounds { Suspect }
 import ../rules/tally { Tally }
-import ../rules/tenths { Tenths }
 import ../rules/tray { Tray }
 
 pub fn listed(words: [Str]) -> Text {
@@ -13,7 +13,7 @@ pub fn listed(words: [Str]) -> Text {
 }
 
 pub fn tray_verdict(found: Finding) -> Text {
-  (label, amount) = (found.suspect.label, found.rounded_strength())
+  (label, amount) = (found.suspect.label, found.strength().rounded())
   match found.verdict() {
     :untested => "Still to be tried on both pebbles."
     :no_clear_effect => "No clear sign that this fooled you."
@@ -33,19 +33,19 @@ pub fn notebook_verdict(found: Tally) -> Text {
 }
 
 fn worth(found: Tally) -> Text {
-  average = found.rounded_average() else panic("blame takes four pairs")
-  margin = found.rounded_margin() else panic("blame takes four pairs")
-  "{average.abs()} steps of polish, give or take {margin}"
+  average = found.average() else panic("blame takes four pairs")
+  margin = found.margin() else panic("blame takes four pairs")
+  "{average.rounded().abs()} steps of polish, give or take {margin.rounded()}"
 }
 
 fn signed(steps: Tenths) -> Text {
   if steps > 0 { "+{steps}" } else if steps < 0 { "−{steps.abs()}" } else { "{steps}" }
 }
 
-pub fn figures(found: Tally) -> Text {
-  average = found.rounded_average() else return "No pairs yet"
-  start = "{found.gaps.size.with_noun("pair", "pairs")} · average {signed(average)}"
-  if found.rounded_margin() is some(margin) { "{start} · margin {margin}" } else { start }
+pub fn caption(found: Tally) -> Text {
+  average = found.average() else return "No pairs yet"
+  start = "{found.gaps.size.with_noun("pair", "pairs")} · average {signed(average.rounded())}"
+  if found.margin() is some(margin) { "{start} · margin {margin.rounded()}" } else { start }
 }
 
 // One tray is only a hint, so its headline hedges where the notebook's doesn't.
@@ -94,7 +94,7 @@ pub fn summary(results: Tray, tallies: [Tally], address: Str) -> Text {
   var text = """
     How Polished Is That Pebble?
     {results.attempts.map(attempt => dot(attempt.miss())).join("")}
-    {results.exact_matches()} exact, and {results.rounded_average_miss()} steps off on average.
+    {results.exact_matches()} exact, and {results.average_miss().rounded()} steps off on average.
     “{tray_headline(results.findings())}”
     """
 
@@ -104,5 +104,5 @@ pub fn summary(results: Tray, tallies: [Tally], address: Str) -> Text {
 
 expect listed(["bumps"]) == "bumps" and listed(["a", "b", "c"]) == "a, b and c"
 
-expect [-125, -4, 0, 250].map(hundredths => signed(tenths.of_ratio(hundredths, 100)))
+expect [-125, -4, 0, 250].map(top => signed(Ratio { top, bottom: 100 }.rounded()))
   == ["−1.3", "0.0", "0.0", "+2.5"]

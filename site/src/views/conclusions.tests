@@ -52,7 +52,7 @@ fn expect_true_figures(gaps: [Gap]) {
   margin = model_tenths(9 * squares, 4 * n * n * (n - 1) * n)
 
   found = Tally { suspect: :bumps, gaps: copy gaps }
-  expect figures(found) == "{n} pairs · average {sign}{average} · margin {margin}"
+  expect caption(found) == "{n} pairs · average {sign}{average} · margin {margin}"
   if found.is_blamed() {
     expect notebook_verdict(found).ends_with(" {average} steps of polish, give or take {margin}.")
   }

@@ -1,6 +1,6 @@
 // The notebook's trays, as a chart and a list.
+import ../rules/figures { Ratio }
 import ../rules/notebook { Entry }
-import ../rules/tenths
 
 // This table is a plain one, since extra/data_table brings an opt-out from the checks on markup.
 pub view History(entries: List<Entry>) {
@@ -29,14 +29,14 @@ view Line(entry: Entry) {
     <td class="number">"{entry.number}"</td>
     <td class="suspects">"{first.label}, {second.noun} and {third.noun}"</td>
     <td class="number">"{entry.tray.exact_matches()}"</td>
-    <td class="number">"{entry.tray.rounded_average_miss()}"</td>
+    <td class="number">"{entry.tray.average_miss().rounded()}"</td>
   </tr>
 }
 
 // A bar for each tray, with the oldest on the left.
 view Misses(entries: [Entry]) {
-  worst = entries.map(entry => entry.tray.average_miss()).max() else 0.0
-  top = max(worst.ceil().to_int() else panic("a miss is under 20 steps"), 1)
+  worst = entries.map(entry => entry.tray.average_miss().to_float()).max() else 0.0
+  ceiling = max(worst.ceil().to_int() else panic("a miss is under 20 steps"), 1)
 
   <figure>
     <figcaption>
@@ -45,12 +45,15 @@ view Misses(entries: [Entry]) {
     </figcaption>
     <div class="chart" class.crowded={entries.size > 10} aria-hidden="true">
       <div class="axis">
-        for halves in [2, 1, 0] { <span>"{tenths.of_ratio(halves * top, 2)}"</span> }
+        for halves in [2, 1, 0] {
+          <span>"{Ratio { top: halves * ceiling, bottom: 2 }.rounded()}"</span>
+        }
       </div>
       <div class="bars">
         for entry in entries {
+          miss = entry.tray.average_miss().to_float()
           <div class="tray-bar">
-            <div class="bar" style.height="{100.0 * entry.tray.average_miss() / F64(top)}%"></div>
+            <div class="bar" style.height="{100.0 * miss / F64(ceiling)}%"></div>
             <span>"{entry.number}"</span>
           </div>
         }

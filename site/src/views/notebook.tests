@@ -47,7 +47,7 @@ test "the list has the newest tray first, with each one's own suspects and total
   expect read_notebook(tab, "th") == ["Tray", "Suspects", "Exact matches", "Average miss"]
   expect read_notebook(tab, "td").chunks(4).map(row => row.join(" | ")) == [
     "3 | Bumps, dark color and cloudy light | 2 | 1.9",
-    "2 | Facets, speckles and sunset light | 0 | {unusual.average_miss().to_fixed(1)}",
+    "2 | Facets, speckles and sunset light | 0 | {unusual.average_miss().to_float().to_fixed(1)}",
     "1 | Bumps, dark color and cloudy light | 12 | 0.0",
   ]
 }

@@ -26,7 +26,7 @@ pub view Report(results: Tray) {
       <div class="exact"><dt>"Exact matches"</dt><dd>"{results.exact_matches()}"</dd></div>
       <div class="over"><dt>"Overpolished"</dt><dd>"{results.overpolished()}"</dd></div>
       <div class="early"><dt>"Stopped early"</dt><dd>"{results.stopped_early()}"</dd></div>
-      <div><dt>"Average miss, in steps"</dt><dd>"{results.rounded_average_miss()}"</dd></div>
+      <div><dt>"Average miss, in steps"</dt><dd>"{results.average_miss().rounded()}"</dd></div>
     </dl>
     <div class="row">
       <button class="primary" on.click={await game.start_tray(results.lineup.next)}>

@@ -43,10 +43,11 @@ fn tone(pull: F64) -> Literal {
 
 view Pulls(found: Tally, reach: F64) {
   pulls = found.pulls()
+  (known_average, known_margin) = (found.average()?.to_float(), found.margin()?.to_float())
 
   <figure>
     <svg height={chart_height} aria-hidden="true">
-      if found.average() is some(average) and found.margin() is some(margin) {
+      if known_average is some(average) and known_margin is some(margin) {
         (top, bottom) = (depth(average + margin, reach), depth(average - margin, reach))
         <rect class="margin" y={top} width="100%" height={bottom - top}/>
       }
@@ -54,7 +55,7 @@ view Pulls(found: Tally, reach: F64) {
         y = depth(level, reach)
         <line class={if level == 0.0 { "zero" } else { "telling" }} x2="100%" y1={y} y2={y}/>
       }
-      if found.average() is some(average) {
+      if known_average is some(average) {
         <line class="average" x2="100%" y1={depth(average, reach)} y2={depth(average, reach)}/>
       }
       for i, pull in pulls key i {
@@ -68,6 +69,6 @@ view Pulls(found: Tally, reach: F64) {
       <text x="6" y="12">"↑ passes for shine"</text>
       <text x="6" y={chart_height - 5.0}>"↓ hides shine"</text>
     </svg>
-    <figcaption>{conclusions.figures(found)}</figcaption>
+    <figcaption>{conclusions.caption(found)}</figcaption>
   </figure>
 }
