@@ -7,6 +7,7 @@ import ./state/address
 import ./state/filing
 import ./state/game
 import ./state/keys
+import ./state/loss_notice { StandIn }
 import ./state/seeds { RandomSeeds, Seeds }
 import ./views/findings { Findings }
 import ./views/help { HelpButton }
@@ -36,7 +37,12 @@ view Page() {
         <Icon name={icons.rotate_ccw}/><span class="wide-only">"Start over"</span>
       </button>
     </header>
-    if game.stand_in is not none or filing.was_lost { <LostSaves/> }
+    if game.stand_in is not none or filing.stand_in is not none {
+      <div class="alert warning" role="alert">
+        <LostSave name="saved tray" stand_in={game.stand_in}/>
+        <LostSave name="notebook" stand_in={filing.stand_in}/>
+      </div>
+    }
     if game.shown is some(shown) {
       <Workbench shown={shown}/>
     } else {
@@ -49,18 +55,8 @@ view Page() {
   </main>
 }
 
-view LostSaves() {
-  <div class="alert warning" role="alert">
-    if game.stand_in is some(stand_in) {
-      <p>
-        match stand_in {
-          :new_tray => "Your saved tray couldn't be read, so this is a new one."
-          :earlier_tray => "Your saved tray couldn't be read, so this is an earlier one."
-        }
-      </p>
-    }
-    if filing.was_lost {
-      <p>"Your notebook couldn't be read, so this is a new one."</p>
-    }
-  </div>
+view LostSave(name: Str, stand_in: StandIn?) {
+  noun = stand_in?.noun else return
+
+  <p>"Your {name} couldn't be read, so this is {noun}."</p>
 }

@@ -6,6 +6,7 @@ import widgets/toasts
 import ../rules/notebook { Notebook }
 import ../rules/plan { Lineup }
 import ../rules/tray { Tray }
+import ./loss_notice { loss_notice }
 
 const save_key = "notebook"
 
@@ -14,16 +15,17 @@ pub live book = @saved.value
 pub live tallies = @book.tallies()
 
 // A page that has already read the notebook keeps its copy if the save is spoiled.
-live is_standing_in = @saved.is_unreadable and @saved.found is none
+live is_lost = @saved.is_unreadable and @saved.found is none
+live notice = loss_notice(if @is_lost { :new_one } else { none })
+pub live stand_in = @notice.stand_in
 
-// A full tray goes into the new notebook as the page opens, and the player still has to be told.
-var has_filed_in_stand_in = false
-pub live was_lost = @is_standing_in or @has_filed_in_stand_in
-
-// The game calls this at each change to the tray, so a save that failed is tried again then.
-pub fn file(tray: Tray) {
+// Files a full tray that's new to the notebook. With any other tray, this still saves the notebook
+// if its last save failed.
+pub fn file_or_retry_save(tray: Tray) {
   if not @book.is_missing(tray) and not @saved.has_failed { return }
-  if @is_standing_in { @has_filed_in_stand_in = true }
+
+  // A full tray goes into a new notebook as the page opens, and the player still has to be told.
+  @notice.hold()
   @saved.change(it => it.file(tray))
 }
 
@@ -51,7 +53,7 @@ pub fn fresh_tray(seed: u32, lineup: Lineup) -> Tray {
 
 // Once the player has played on, an unreadable notebook is saved over, and its message goes.
 pub fn accept_loss() {
-  @has_filed_in_stand_in = false
+  @notice.release()
   @saved.read_again()
   if not @saved.is_unreadable { return }
 

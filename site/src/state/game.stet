@@ -8,6 +8,7 @@ import ../rules/looks { Factor }
 import ../rules/plan { Lineup }
 import ../rules/tray { Tray }
 import ./filing { Fate }
+import ./loss_notice { StandIn, loss_notice }
 import ./seeds { Seeds }
 
 fn new_seed() -> u32 { filing.book.unused_id(Seeds.draw()) }
@@ -23,22 +24,16 @@ var first_tray = older_tray() else Tray(new_seed())
 live saved = storage.slot("tray", @first_tray, area: :unsent, on.outside_change: follow_tray())
 pub live results = @saved.value
 
-pub type StandIn = new_tray | earlier_tray
-
-// What's being played in place of a save that can't be read, until that's been saved over.
-pub live stand_in = find_stand_in()
-
-// A link saves over it as the page opens, and the player still has to be told.
-var has_linked_over_stand_in = false
+live notice = loss_notice(find_stand_in())
+pub live stand_in = @notice.stand_in
 
 fn find_stand_in() -> StandIn? {
-  if @has_linked_over_stand_in { return :new_tray }
   if @saved.found is not none { return none }
   if older_tray() is not none {
-    return if @saved.is_unreadable { :earlier_tray } else { none }
+    return if @saved.is_unreadable { :earlier_one } else { none }
   }
 
-  if @saved.is_unreadable or @older_save is not none { :new_tray } else { none }
+  if @saved.is_unreadable or @older_save is not none { :new_one } else { none }
 }
 
 // `unanswered` is none until the player touches the next round. While an answer is being shown, it
@@ -56,13 +51,13 @@ pub live position = position_of_revealed() else @results.attempts.size
 
 fn position_of_revealed() -> Size? { @results.attempts.find(try @revealed?.attempt()) }
 
-task file_opening_tray { filing.file(@results) }
+task file_opening_tray { filing.file_or_retry_save(@results) }
 
 // Files the tray if it's full, and drops whatever no longer belongs to it. Another tab may have
 // changed it.
 fn follow_tray() {
-  filing.file(@results)
-  if not @results.attempts.is_empty() { @has_linked_over_stand_in = false }
+  filing.file_or_retry_save(@results)
+  if not @results.attempts.is_empty() { @notice.release() }
   if @unanswered?.round != @results.next_round() { @unanswered = none }
   if position_of_revealed() is none { @revealed = none }
 }
@@ -113,7 +108,7 @@ pub fn start_linked_tray(seed: u32, lineup: Lineup) {
 
   unwanted = @results
   if unwanted.attempts.is_empty() or await agrees_to_give_up(unwanted) {
-    @has_linked_over_stand_in = @stand_in is not none
+    @notice.hold()
     replace_tray(unwanted, filing.fresh_tray(seed, lineup))
   }
 }
@@ -121,7 +116,8 @@ pub fn start_linked_tray(seed: u32, lineup: Lineup) {
 // The question is asked afresh if another tab makes its words untrue.
 fn agrees_to_give_up(unwanted: Tray) -> Bool {
   loop {
-    filing.file(unwanted)
+    // There may be room by now for results that couldn't be saved, and then they need no warning.
+    filing.file_or_retry_save(unwanted)
     fate = filing.fate_of(unwanted)
     answer: Bool? = await race(
       () => some(await ask(fate)),
