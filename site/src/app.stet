@@ -8,6 +8,7 @@ import ./state/filing
 import ./state/game
 import ./state/keys
 import ./state/loss_notice { StandIn }
+import ./state/new_tray
 import ./state/seeds { RandomSeeds, Seeds }
 import ./views/findings { Findings }
 import ./views/help { HelpButton }
@@ -32,14 +33,14 @@ view Page() {
         class="ghost"
         aria-label="Start over"
         disabled={game.results.attempts.is_empty()}
-        on.click={await game.start_tray(game.results.lineup)}
+        on.click={await new_tray.start(game.results.lineup)}
       >
         <Icon name={icons.rotate_ccw}/><span class="wide-only">"Start over"</span>
       </button>
     </header>
-    if game.stand_in is not none or filing.stand_in is not none {
+    if game.saved.stand_in is not none or filing.stand_in is not none {
       <div class="alert warning" role="alert">
-        <LostSave name="saved tray" stand_in={game.stand_in}/>
+        <LostSave name="saved tray" stand_in={game.saved.stand_in}/>
         <LostSave name="notebook" stand_in={filing.stand_in}/>
       </div>
     }

@@ -3,7 +3,7 @@ import browser
 import widgets/toasts
 import ../rules/links
 import ../rules/plan { Lineup }
-import ./game
+import ./new_tray
 
 // Going to a link declines any open question. "hashchange" comes after that, so ours is spared.
 pub fn watch() {
@@ -33,5 +33,5 @@ fn follow(address: Str) {
 action open_tray(seed: u32, lineup: Lineup) {
   restart if running
 
-  await game.start_linked_tray(seed, lineup)
+  await new_tray.start_linked(seed, lineup)
 }

@@ -7,6 +7,7 @@ import ../rules/notebook { Notebook }
 import ../rules/plan { Lineup }
 import ../rules/tray { Tray }
 import ./loss_notice { loss_notice }
+import ./seeds { Seeds }
 
 const save_key = "notebook"
 
@@ -44,6 +45,9 @@ pub fn fate_of(tray: Tray) -> Fate {
 fn stored_book() -> Notebook? {
   json.try_decode<Notebook>(try Storage.get(:unsent, save_key))
 }
+
+// This is a random seed that hasn't been filed.
+pub fn new_seed() -> u32 { @book.unused_id(Seeds.draw()) }
 
 // This goes by the newest save, since another tab may have just filed a tray with the same seed.
 pub fn fresh_tray(seed: u32, lineup: Lineup) -> Tray {

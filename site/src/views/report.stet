@@ -4,7 +4,7 @@ import icons { Icon }
 import widgets/toasts
 import ../rules/tray { Tray }
 import ../state/filing
-import ../state/game
+import ../state/new_tray
 import ./conclusions
 
 fn copy_summary(results: Tray) {
@@ -29,10 +29,10 @@ pub view Report(results: Tray) {
       <div><dt>"Average miss, in steps"</dt><dd>"{results.average_miss().rounded()}"</dd></div>
     </dl>
     <div class="row">
-      <button class="primary" on.click={await game.start_tray(results.lineup.next)}>
+      <button class="primary" on.click={await new_tray.start(results.lineup.next)}>
         "Try three other suspects"
       </button>
-      <button on.click={await game.start_tray(results.lineup)}>"Try these suspects again"</button>
+      <button on.click={await new_tray.start(results.lineup)}>"Try these suspects again"</button>
       <button on.click={await copy_summary(results)}>
         <Icon name={icons.clipboard}/>"Copy results"
       </button>
