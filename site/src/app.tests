@@ -1,7 +1,7 @@
 import json
 import test_tabs { BoundingBox, BrowserTab, css, open_blank_tab, open_tab, wait }
 import ./helpers {
-  answer, answered, brief, colors_of, let_pebbles_settle, open_after, open_link, tumbler,
+  answer, answered, brief, colors_of, let_pebbles_settle, lost_tray, open_after, open_link, tumbler,
   whole_game,
 }
 import ./rules/tray { Tray }
@@ -187,18 +187,16 @@ test "the game goes on when nothing can be saved" {
   expect brief(tab)[0] == "Round 1 of 12"
 }
 
-const new_tray_notice = "Your saved tray couldn't be read, so this is a new one."
-
 test "a save that can't be read gives a fresh tray, and the page says so" {
   tab = open_after([16])
   tab.store(:unsent, "tray", "gravel")
   tab.reload()
-  expect brief(tab)[0] == "Round 1 of 12" and tab.is_visible(new_tray_notice)
+  expect brief(tab)[0] == "Round 1 of 12" and tab.is_visible(lost_tray)
 
   answer(tab, 9)
   tab.reload()
-  expect brief(tab)[0] == "Round 2 of 12" and not tab.is_visible(new_tray_notice)
-  expect not open_tab("/", browser: "first visit").is_visible(new_tray_notice)
+  expect brief(tab)[0] == "Round 2 of 12" and not tab.is_visible(lost_tray)
+  expect not open_tab("/", browser: "first visit").is_visible(lost_tray)
 }
 
 test "that message stays in sight when the page is scrolled down" {
@@ -246,7 +244,7 @@ test "the page opens the newest tray that it can read, and says if a newer one w
     (:missing, :readable) => (1, [])
     (:missing, :missing) => (0, [])
     (_, :readable) => (1, ["Your saved tray couldn't be read, so this is an earlier one."])
-    else => (0, [new_tray_notice])
+    else => (0, [lost_tray])
   }
 
   expect tab.count(css(".tray strong")) == kept and tab.texts(css(".alert")) == notices

@@ -1,21 +1,25 @@
+// Shared by the tests: first the trays that imagined players fill, and then steps in a tab.
 import json
+import random { Rng }
 import test_tabs { BrowserTab, TestColor, css, open_blank_tab, wait }
 import ./render/picture { Picture }
 import ./rules/notebook { Notebook }
+import ./rules/plan { Lineup }
+import ./rules/polish { Step }
 import ./rules/rounds { Attempt, Round, Suspect }
 import ./rules/tray { Tray }
 
-pub const tumbler = "Time in the tumbler"
-
-// Opens the tray of seed 7, with its first rounds already answered. Its rounds and their matching
-// steps are:
+// Most tests play the usual tray of seed 7. Its rounds and their matching steps are:
 //     1  mixed, 16                      7  bumps on the reference, 8
 //     2  mixed, 11                      8  darkness on the reference, 10
 //     3  control, 10                    9  cloud on yours, 15
 //     4  bumps on yours, 7             10  retrial on the reference, 7
 //     5  darkness on yours, 12         11  retrial on yours, 7
 //     6  cloud on the reference, 16    12  mixed, 7
-pub fn open_after(answers: [Int]) -> BrowserTab { open_tray(answered(Tray(7), answers)) }
+pub const exact_game = [16, 11, 10, 7, 12, 16, 8, 10, 15, 7, 7, 7]
+
+// These miss by 0, +3, -1, +1, -4, -2, +1, +3, +3, +2, -3 and 0.
+pub const whole_game = [16, 14, 9, 8, 8, 14, 9, 13, 18, 9, 4, 7]
 
 pub fn answered(take tray: Tray, answers: [Int]) -> Tray {
   for answer in answers { tray.record(Attempt { round: next_round_of(tray), answer }) }
@@ -24,23 +28,50 @@ pub fn answered(take tray: Tray, answers: [Int]) -> Tray {
 
 pub fn next_round_of(tray: Tray) -> Round { tray.next_round() else panic("the tray is full") }
 
-pub fn exact_tray(seed: Int) -> Tray { pulled_tray(seed, :bumps, [0, 0]) }
-
-// A full tray that's exact but for one suspect's two pairs. Each gap is twice its pair's pull.
-pub fn pulled_tray(seed: Int, suspect: Suspect, gaps: [Int]) -> Tray {
-  var tray = Tray(u32(seed))
+// Plays a tray to its end. `player` is given each round and its position, and returns the answer.
+pub fn finished(take tray: Tray, player: fn(Round, Int) -> Int) -> Tray {
   while tray.next_round() is some(round) {
-    gap = gaps[if tray.attempts.size < 9 { 0 } else { 1 }]
+    tray.record(Attempt { round, answer: player(round, tray.attempts.size) })
+  }
+
+  tray
+}
+
+pub fn exact_tray(seed: Int) -> Tray { finished(Tray(u32(seed)), (round, _) => round.target) }
+
+// A full tray that's exact but for one suspect's two pairs, which have these gaps.
+pub fn pulled_tray(seed: Int, suspect: Suspect, gaps: [Int], lineup: Lineup = :usual) -> Tray {
+  finished(Tray(u32(seed), lineup: lineup), (round, position) => {
+    gap = gaps[if position < 9 { 0 } else { 1 }]
     miss = match round.kind {
       :trial(tried, :reference) if tried == suspect => gap - gap / 2
       :trial(tried, :yours) if tried == suspect => -gap / 2
       else => 0
     }
 
-    tray.record(Attempt { round, answer: round.target + miss })
-  }
+    round.target + miss
+  })
+}
 
-  tray
+// A full tray that's exact but for the answer `slip` at one position.
+pub fn slipped_tray(seed: Int, lineup: Lineup, slipped_at: Int, slip: Step) -> Tray {
+  finished(Tray(u32(seed), lineup: lineup), (round, position) => {
+    if position == slipped_at { slip } else { round.target }
+  })
+}
+
+// This player is off at random by about `spread` steps, and takes the first suspect for `bias`.
+pub fn noisy_tray(edit rng: Rng, seed: Int, lineup: Lineup, spread: F64, bias: F64 = 0.0) -> Tray {
+  finished(Tray(u32(seed), lineup: lineup), (round, _) => {
+    lean = match round.kind {
+      :trial(suspect, :reference) if suspect == lineup.suspects[0] => bias
+      :trial(suspect, :yours) if suspect == lineup.suspects[0] => -bias
+      else => 0.0
+    }
+
+    miss = (lean + spread * rng.normal()).round().to_int() else panic("it's finite")
+    polish.nearest_step(round.target + miss)
+  })
 }
 
 pub fn notebook_of(trays: [Tray]) -> Notebook {
@@ -48,6 +79,12 @@ pub fn notebook_of(trays: [Tray]) -> Notebook {
   for tray in trays { book.file(tray) }
   book
 }
+
+pub const tumbler = "Time in the tumbler"
+pub const lost_tray = "Your saved tray couldn't be read, so this is a new one."
+
+// Opens the usual tray of seed 7, with its first rounds already answered.
+pub fn open_after(answers: [Int]) -> BrowserTab { open_tray(answered(Tray(7), answers)) }
 
 pub fn open_tray(saved: Tray) -> BrowserTab {
   tab = open_blank_tab()
@@ -85,12 +122,6 @@ pub fn read_notebook(tab: BrowserTab, selector: Str) -> List<Text> {
 }
 
 pub fn tray_numbers(tab: BrowserTab) -> List<Text> { read_notebook(tab, "tbody td:first-child") }
-
-// These miss by 0, +3, -1, +1, -4, -2, +1, +3, +3, +2, -3 and 0.
-pub const whole_game = [16, 14, 9, 8, 8, 14, 9, 13, 18, 9, 4, 7]
-
-// These are the matches of the usual tray of seed 7.
-pub const exact_game = [16, 11, 10, 7, 12, 16, 8, 10, 15, 7, 7, 7]
 
 pub fn answer(tab: BrowserTab, step: Int) {
   tab.type(tumbler, "{step}")

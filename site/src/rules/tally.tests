@@ -1,8 +1,7 @@
 import random
-import ../helpers { answered, exact_tray, notebook_of, pulled_tray }
+import ../helpers { answered, exact_tray, noisy_tray, notebook_of, pulled_tray, slipped_tray }
 import ./plan { Lineup }
 import ./polish { Step }
-import ./rounds { Attempt }
 
 fn tally_of(gaps: [Gap]) -> Tally { Tally { suspect: :bumps, gaps: gaps.map(gap => gap) } }
 
@@ -68,29 +67,12 @@ fn model_verdict(pairs: Int, average: F64, margin: F64) -> Verdict {
   if average.abs() + margin < 1.5 - hair { :sways_little } else { :unsettled }
 }
 
-// This player is off at random by about `spread` steps, and takes the first suspect for `bias`.
-fn noisy_tray(edit rng: random.Rng, seed: Int, lineup: Lineup, spread: F64, bias: F64) -> Tray {
-  var tray = Tray(u32(seed), lineup: lineup)
-  while tray.next_round() is some(round) {
-    lean = match round.kind {
-      :trial(suspect, :reference) if suspect == lineup.suspects[0] => bias
-      :trial(suspect, :yours) if suspect == lineup.suspects[0] => -bias
-      else => 0.0
-    }
-
-    miss = (lean + spread * rng.normal()).round().to_int() else panic("it's finite")
-    tray.record(Attempt { round, answer: polish.nearest_step(round.target + miss) })
-  }
-
-  tray
-}
-
 test "a notebook's tallies are those that the textbook formulas give for its newest 30 trays" {
   var rng = random.new(1), verdicts = Set<Verdict>()
   for run in 0..720 {
     (spread, bias) = (3.0 * rng.float(), 6.0 * rng.float() - 3.0)
     trays = List.filled_by(run % 36, i => {
-      noisy_tray(edit rng, 100 * run + i, Lineup.all[rng.below(2)], spread, bias)
+      noisy_tray(edit rng, 100 * run + i, Lineup.all[rng.below(2)], spread, bias: bias)
     })
 
     tallies = notebook_of(trays).tallies()
@@ -116,12 +98,7 @@ test "a notebook's tallies are those that the textbook formulas give for its new
 test "one slip, however large, among exact answers blames nothing" (seed: u16, slip: Step) {
   others = List.filled_by(each(1, 3, 29), i => exact_tray(seed + 1 + i))
   for slipped_at in 0..12 {
-    var tray = Tray(seed)
-    while tray.next_round() is some(round) {
-      answer: Step = if tray.attempts.size == slipped_at { slip } else { round.target }
-      tray.record(Attempt { round, answer })
-    }
-
+    tray = slipped_tray(seed, :usual, slipped_at, slip)
     expect not notebook_of(others + [tray]).tallies().any(found => found.is_blamed())
   }
 }
@@ -132,7 +109,7 @@ test "five trays of answers that are off at random blame a suspect this often in
   (spread, expected) = each((1.0, 0), (2.0, 174), (3.0, 965))
   var rng = random.new(1), blamed = 0
   for run in 0..20_000 {
-    trays = List.filled_by(5, i => noisy_tray(edit rng, 5 * run + i, :usual, spread, 0.0))
+    trays = List.filled_by(5, i => noisy_tray(edit rng, 5 * run + i, :usual, spread))
     if notebook_of(trays).tallies().any(found => found.is_blamed()) { blamed += 1 }
   }
 

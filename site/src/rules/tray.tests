@@ -1,27 +1,17 @@
 import random
+import ../helpers { finished, next_round_of, noisy_tray, pulled_tray, slipped_tray }
 import ./evidence { Verdict }
 import ./looks { Factor }
 import ./polish { Step }
 
-// Plays a whole tray as someone who takes `weakness` for three steps of shine.
-fn played(seed: u32, lineup: Lineup, weakness: Suspect) -> Tray {
-  var tray = Tray(seed, lineup: lineup)
-  while tray.next_round() is some(round) {
-    miss = match round.kind {
-      :trial(suspect, :yours) if suspect == weakness => -3
-      :trial(suspect, :reference) if suspect == weakness => 3
-      else => 0
-    }
-
-    tray.record(Attempt { round, answer: round.target + miss })
-  }
-
-  tray
+// This player takes `weakness` for three steps of shine.
+fn fooled_by(weakness: Suspect, seed: u32, lineup: Lineup) -> Tray {
+  pulled_tray(seed, weakness, [6, 6], lineup: lineup)
 }
 
 test "a tray finds a player's one weakness, and tries it again" (seed: u32, lineup: Lineup) {
   weakness = lineup.suspects[each(0..3)]
-  tray = played(seed, lineup, weakness)
+  tray = fooled_by(weakness, seed, lineup)
   expect tray.attempts.size == 12
     and tray.exact_matches() == 8
     and tray.average_miss().to_float() == 1.0
@@ -41,12 +31,7 @@ test "one slip, however large, in a tray of exact answers blames nothing" (
   slip: Step,
 ) {
   for slipped_at in 0..well_count {
-    var tray = Tray(seed, lineup: lineup)
-    while tray.next_round() is some(round) {
-      answer: Step = if tray.attempts.size == slipped_at { slip } else { round.target }
-      tray.record(Attempt { round, answer })
-    }
-
+    tray = slipped_tray(seed, lineup, slipped_at, slip)
     expect tray.findings().all(found => found.verdict() == :no_clear_effect)
   }
 }
@@ -62,11 +47,14 @@ test "nothing is blamed if the answers depend only on the match and the start" (
   rises: [Rise; 11],
   lag: Rise,
 ) {
-  var tray = Tray(seed, lineup: lineup)
-  while tray.next_round() is some(round) {
+  played = finished(Tray(seed, lineup: lineup), (round, _) => {
     seen = lowest_answer + rises[..round.target - rounds.lowest_target].sum(rise => Int(rise))
-    answer = polish.nearest_step(if round.start == :glassy { seen + lag } else { seen })
-    tray.record(Attempt { round, answer })
+    polish.nearest_step(if round.start == :glassy { seen + lag } else { seen })
+  })
+
+  var tray = Tray(seed, lineup: lineup)
+  for attempt in played.attempts {
+    tray.record(attempt)
     expect not tray.findings().any(found => found.is_blamed())
   }
 }
@@ -76,12 +64,7 @@ test "answers that are off at random get a suspect blamed in this many trays out
   (spread, percent) = each((2.0, 47), (1.0, 4))
   var rng = random.new(1), blamed = 0
   for seed in 0..20_000 {
-    var tray = Tray(u32(seed))
-    while tray.next_round() is some(round) {
-      miss = (spread * rng.normal()).round().to_int() else panic("it's finite")
-      tray.record(Attempt { round, answer: polish.nearest_step(round.target + miss) })
-    }
-
+    tray = noisy_tray(edit rng, seed, :usual, spread)
     if tray.findings().any(found => found.is_blamed()) { blamed += 1 }
   }
 
@@ -96,7 +79,7 @@ test "any answers get the retrial, verdicts and totals that a plain tally gives"
 ) {
   var tray = Tray(seed, lineup: lineup), credits = List<Int>(), misses = List<Int>()
   for answer in answers {
-    round = tray.next_round() else panic("there's room")
+    round = next_round_of(tray)
     tray.record(Attempt { round, answer })
     miss = answer - round.target
     misses.push(miss)
@@ -137,7 +120,7 @@ test "rounds change three things, then none, then one at a time, then three" (
   seed: u32,
   lineup: Lineup,
 ) {
-  changes = played(seed, lineup, :bumps).attempts.map(attempt => {
+  changes = fooled_by(:bumps, seed, lineup).attempts.map(attempt => {
     Factor.all.count(factor => attempt.round.reference.differs_in(attempt.round.yours, factor))
   })
 
@@ -145,7 +128,7 @@ test "rounds change three things, then none, then one at a time, then three" (
 }
 
 test "the halves of a pair are mirror images" (seed: u32, lineup: Lineup) {
-  attempts = played(seed, lineup, :cloud).attempts
+  attempts = fooled_by(:cloud, seed, lineup).attempts
   for (i, j) in [(3, 6), (4, 7), (5, 8), (9, 10)] {
     (a, b) = (attempts[i].round, attempts[j].round)
     expect (a.reference, a.yours, a.start) == (b.yours, b.reference, b.start)
@@ -164,8 +147,8 @@ test "a pair's first match leaves at least three steps open for its second" {
 
 test "the retrial stays with its suspect, even when its first half goes the other way" {
   var tray = Tray(7)
-  for attempt in played(7, :usual, :cloud).attempts[..9] { tray.record(attempt) }
-  first_half = tray.next_round() else panic("there's room")
+  for attempt in fooled_by(:cloud, 7, :usual).attempts[..9] { tray.record(attempt) }
+  first_half = next_round_of(tray)
   tray.record(Attempt { round: first_half, answer: each(1, 20) })
   expect first_half.kind == :trial(:cloud, :reference)
   expect tray.next_round()?.kind == :trial(:cloud, :yours)
@@ -176,17 +159,17 @@ fn repeats_a_round(tray: Tray) -> Bool {
 }
 
 test "no round comes twice" (seed: u32, lineup: Lineup) {
-  expect not repeats_a_round(played(seed, lineup, lineup.suspects[each(0..3)]))
+  expect not repeats_a_round(fooled_by(lineup.suspects[each(0..3)], seed, lineup))
 }
 
 test "a retrial that draws its suspect's first setting again is still a new round" {
-  expect not repeats_a_round(played(3951080416, :usual, :cloud))
+  expect not repeats_a_round(fooled_by(:cloud, 3951080416, :usual))
 }
 
 test "an answer that's sent twice is recorded once" (seed: u32) {
   var tray = Tray(seed)
   for count in 1..=well_count {
-    attempt = Attempt { round: tray.next_round() else panic("there's room"), answer: 10 }
+    attempt = Attempt { round: next_round_of(tray), answer: 10 }
     tray.record(attempt)
     tray.record(attempt)
     expect tray.attempts.size == count
@@ -194,7 +177,7 @@ test "an answer that's sent twice is recorded once" (seed: u32) {
 }
 
 test "a tray reads back as it was saved" (seed: u32, lineup: Lineup) {
-  tray = played(seed, lineup, :darkness)
+  tray = fooled_by(:darkness, seed, lineup)
   expect json.try_decode<Tray>(json.encode(tray)) == tray
 }
 
@@ -202,8 +185,7 @@ test "a tray reads back as it was saved" (seed: u32, lineup: Lineup) {
 const older_tray: [u8] = embed "older_tray.json"
 
 test "a tray from another plan keeps its answers, and can be played to the end" {
-  var tray = json.decode<Tray>(older_tray.utf8_lossy())
-  while tray.next_round() is some(round) { tray.record(Attempt { round, answer: round.target }) }
+  tray = finished(json.decode<Tray>(older_tray.utf8_lossy()), (round, _) => round.target)
   expect tray.attempts.map(it => Int(it.miss())) == [0, 3, -1, 1, -4, -2, 1, 0, 0, 0, 0, 0]
   expect not repeats_a_round(tray)
 }
@@ -213,8 +195,8 @@ test "a damaged save is refused, or can still be played to the end" {
   for at in 0..older_tray.size {
     for byte in "09-".bytes {
       damaged = concat([older_tray[..at], [byte], older_tray[at + 1..]])
-      var tray = json.try_decode<Tray>(damaged.utf8_lossy()) else continue
-      while tray.next_round() is some(round) { tray.record(Attempt { round, answer: 10 }) }
+      opened = json.try_decode<Tray>(damaged.utf8_lossy()) else continue
+      tray = finished(opened, (_, _) => 10)
       expect tray.is_full()
 
       // Another seed may put both halves of a pair on the same pebble.

@@ -1,8 +1,8 @@
 import json
 import test_tabs { BrowserTab, css, open_tab }
 import ../helpers {
-  answer, answered, brief, exact_game, exact_tray, notebook_of, open_after, open_link, play,
-  read_notebook, tray_numbers, tumbler, whole_game,
+  answer, answered, brief, exact_game, exact_tray, lost_tray, notebook_of, open_after, open_link,
+  play, read_notebook, tray_numbers, tumbler, whole_game,
 }
 import ../rules/tray { Tray }
 
@@ -197,7 +197,7 @@ test "a link doesn't hide that the saved tray couldn't be read" {
   first.store(:unsent, "tray", "gravel")
   first.close()
   tab = open_link("#tray=usual-0")
-  expect tab.texts(css(".alert")) == ["Your saved tray couldn't be read, so this is a new one."]
+  expect tab.texts(css(".alert")) == [lost_tray]
   answer(tab, 9)
   expect outcomes(tab) == ["Exact"] and tab.count(css(".alert")) == 0
 }

@@ -1,8 +1,8 @@
 import json
 import test_tabs { BrowserTab, css, open_blank_tab, open_tab }
 import ../helpers {
-  answer, answered, brief, exact_tray, notebook_of, open_after, open_tray, open_with_notebook,
-  read_notebook, tray_numbers, whole_game,
+  answer, answered, brief, exact_tray, lost_tray, notebook_of, open_after, open_tray,
+  open_with_notebook, play, read_notebook, tray_numbers, whole_game,
 }
 
 with test_tabs
@@ -100,10 +100,7 @@ test "the question for a new tray doesn't promise to keep results that couldn't 
   is_full = each(true, false)
   tab = open_after(whole_game[..6])
   tab.set_storage_full(is_full)
-  for step in whole_game[6..] {
-    answer(tab, step)
-    tab.click(css(".controls > button"))
-  }
+  play(tab, whole_game[6..])
 
   for way in ["Try these suspects again", "Try three other suspects", "Start over", "a link"] {
     if way == "a link" { tab.visit("/#tray=usual-0") } else { tab.click(way) }
@@ -183,11 +180,7 @@ test "clearing asks first, keeps the tray without filing it again, and restarts 
   tab.click("Try these suspects again")
   expect tab.is_visible("A new tray replaces this one and its results.")
   tab.click("Start a new tray")
-  for _ in 0..12 {
-    answer(tab, 10)
-    tab.click(css(".controls > button"))
-  }
-
+  play(tab, [10; 12])
   expect tray_numbers(tab) == ["1"]
   expect read_notebook(tab, "td:last-child") == [tab.texts(css(".report dd"))[3]]
 }
@@ -220,7 +213,6 @@ test "an answer in another tab that files nothing doesn't stop the clearing" {
 }
 
 const lost_notebook = "Your notebook couldn't be read, so this is a new one."
-const lost_tray = "Your saved tray couldn't be read, so this is a new one."
 
 test "an unreadable notebook doesn't cost the tray, nor an unreadable tray the notebook" {
   (spoiled, round, notices, listed): (List<Text>, Int, List<Text>, List<Text>) = each(

@@ -1,6 +1,6 @@
 import test_tabs { BrowserTab, css }
 import ../helpers {
-  answer, answered, exact_tray, next_round_of, open_after, open_with_notebook, pulled_tray,
+  answer, answered, exact_game, exact_tray, finished, open_after, open_with_notebook, pulled_tray,
   read_notebook, tray_numbers, whole_game,
 }
 import ../rules/rounds { Suspect }
@@ -94,13 +94,9 @@ test "an average of 1.95 and a margin of 0.15 are both rounded away from zero" {
   set_time_limit(120s)
   (way, verb, average) = each((1, "Passes for", "+2.0"), (-1, "Hides", "−2.0"))
   trays = List.filled_by(5, i => {
-    var tray = Tray(u32(i + 1))
-    for step in five_games[i] {
-      target = next_round_of(tray).target
-      tray = answered(tray, [target + way * (step - target)])
-    }
-
-    tray
+    finished(Tray(u32(i + 1)), (round, position) => {
+      round.target + way * (five_games[i][position] - round.target)
+    })
   })
 
   tab = open_with_notebook(trays[..4], trays[4])
@@ -147,7 +143,7 @@ test "a pull of over 4 shrinks the scale to fit, and each dot has the tone of it
 test "the thirty-first tray takes the first one's pairs out of the notebook" {
   set_time_limit(120s)
   filed = [pulled_tray(100, :bumps, [8, 8])] + List.filled_by(29, i => exact_tray(101 + i))
-  tab = open_with_notebook(filed, answered(Tray(7), [16, 11, 10, 7, 12, 16, 8, 10, 15, 7, 7]))
+  tab = open_with_notebook(filed, answered(Tray(7), exact_game[..11]))
   expect read_notebook(tab, "{bumps} circle").size == 60
   expect read_notebook(tab, "{bumps} circle[cy='18']").size == 2
 
