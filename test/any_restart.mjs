@@ -4,7 +4,7 @@
 import assert from "node:assert/strict";
 import { site, withChromium } from "./chromium.mjs";
 import { readPictures, restartGraphics, restingPictures } from "./pictures.mjs";
-import { click, goToLink, play, readAlerts, readTray, wholeGame } from "./playing.mjs";
+import { click, goToLink, play, readAlerts, readTray, reduceMotion, wholeGame } from "./playing.mjs";
 
 const moves = [
   (tab) => click(tab, "Advance", "Rewind", "Advance"),
@@ -26,11 +26,7 @@ const moves = [
 
 await withChromium(async (chromium) => {
   const tab = await chromium.openTab();
-
-  // This keeps the pebbles from spinning, so that a move always gives the same picture.
-  const features = [{ name: "prefers-reduced-motion", value: "reduce" }];
-  await tab.send("Emulation.setEmulatedMedia", { features });
-
+  await reduceMotion(tab);
   await goToLink(tab, "#tray=usual-7");
   await play(tab, wholeGame.slice(0, 11));
   const expected = [];

@@ -4,12 +4,12 @@
 import assert from "node:assert/strict";
 import { readFileSync } from "node:fs";
 import { withChromium } from "./chromium.mjs";
+import { readRound, reduceMotion } from "./playing.mjs";
 
 // For each of seed 7's rounds, the seeds that give it each match from 5 to 16. See workbench.tests.
 const twinSeeds = JSON.parse(readFileSync("site/src/views/twin_seeds.json"));
 const lowestMatch = 5;
 
-const readRound = () => document.querySelector(".brief .eyebrow")?.textContent;
 const readSave = () => JSON.parse(localStorage.getItem("stet-account/:unsent/tray"));
 const writeSave = (tray) => localStorage.setItem("stet-account/:unsent/tray", JSON.stringify(tray));
 
@@ -81,8 +81,7 @@ async function explore(pictured) {
 
 await withChromium(async (chromium) => {
   const tab = await chromium.openTab();
-  const features = [{ name: "prefers-reduced-motion", value: "reduce" }];
-  await tab.send("Emulation.setEmulatedMedia", { features });
+  await reduceMotion(tab);
   await tab.expectSoon(readRound, "Round 1 of 12");
 
   // A save isn't checked against its seed, so twins can have the very same earlier answers.

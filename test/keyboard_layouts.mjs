@@ -2,6 +2,7 @@
 // Presses W, A, S and D on other keyboard layouts. A page test can't say where a key is.
 import assert from "node:assert/strict";
 import { withChromium } from "./chromium.mjs";
+import { haveTurned, readRound, reduceMotion } from "./playing.mjs";
 
 const keysTyping = (typed, places = "WASD") =>
   [...typed].map((key, i) => ({ key, code: `Key${places[i]}` }));
@@ -27,8 +28,6 @@ const idleKeys = [
   ...[alt, ctrl, meta, shift].map((modifiers) => ({ key: "ф", code: "KeyA", modifiers })),
 ];
 
-const readRound = () => document.querySelector(".brief .eyebrow")?.textContent;
-
 // Waits for a picture of the reference that's new and at full size, and returns its hash.
 async function readNextPicture() {
   const canvas = document.querySelector(".pebble");
@@ -41,16 +40,9 @@ async function readNextPicture() {
   return new Uint32Array(hash).join();
 }
 
-// The hint goes with the first turn by hand.
-async function haveTurned() {
-  for (let i = 0; i < 2; i++) await new Promise(requestAnimationFrame);
-  return document.querySelector(".drag-hint") === null;
-}
-
 await withChromium(async (chromium) => {
   const tab = await chromium.openTab();
-  const features = [{ name: "prefers-reduced-motion", value: "reduce" }];
-  await tab.send("Emulation.setEmulatedMedia", { features });
+  await reduceMotion(tab);
 
   // An answer saves the tray, so each reload shows the same round.
   await tab.expectSoon(readRound, "Round 1 of 12");

@@ -3,6 +3,7 @@
 // button go up. A page test always sends that.
 import assert from "node:assert/strict";
 import { withChromium } from "./chromium.mjs";
+import { haveTurned } from "./playing.mjs";
 
 // `force` is the pressure that a mouse reports.
 const down = { button: "left", buttons: 1, force: 0.5 };
@@ -13,12 +14,6 @@ const countStages = () => document.querySelectorAll(".scene").length;
 function readMiddles() {
   const boxes = [...document.querySelectorAll(".scene")].map((it) => it.getBoundingClientRect());
   return boxes.map((box) => ({ x: box.x + box.width / 2, y: box.y + box.height / 2 }));
-}
-
-// The hint goes with the first turn by hand.
-async function haveTurned() {
-  for (let i = 0; i < 2; i++) await new Promise(requestAnimationFrame);
-  return document.querySelector(".drag-hint") === null;
 }
 
 await withChromium(async (chromium) => {

@@ -4,6 +4,18 @@ import { setTimeout as sleep } from "node:timers/promises";
 
 export const readRound = () => document.querySelector(".brief .eyebrow")?.textContent;
 
+// This runs in the page. The hint goes with the first turn by hand.
+export async function haveTurned() {
+  for (let i = 0; i < 2; i++) await new Promise(requestAnimationFrame);
+  return document.querySelector(".drag-hint") === null;
+}
+
+// This keeps the pebbles from spinning, so that a move always gives the same picture.
+export async function reduceMotion(tab) {
+  const features = [{ name: "prefers-reduced-motion", value: "reduce" }];
+  await tab.send("Emulation.setEmulatedMedia", { features });
+}
+
 // This runs in the page, and says whether the button was there.
 function pressButton(label) {
   const button = [...document.querySelectorAll("button:enabled")].find(
