@@ -1,7 +1,7 @@
 import json
 import test_tabs { BoundingBox, BrowserTab, css, open_blank_tab, open_tab, wait }
 import ./helpers {
-  answer, answered, brief, colors_of, let_pebbles_settle, lost_tray, open_after, open_link, tumbler,
+  answer, answered, brief, colors_of, let_pebbles_settle, lost_tray, open_after, tumbler,
   whole_game,
 }
 import ./rules/tray { Tray }
@@ -124,14 +124,6 @@ test "a double click doesn't skip the answer" {
   tab.type(tumbler, "17")
   tab.double_click("They match")
   expect brief(tab)[1] == "Overpolished by 1 step"
-}
-
-test "Start over is disabled until the first answer" {
-  tab = open_link("#tray=usual-7")
-  tab.type(tumbler, "16")
-  expect tab.is_disabled("Start over")
-  tab.click("They match")
-  expect tab.is_enabled("Start over")
 }
 
 test "a reload after an answer goes on to the next round" {

@@ -81,6 +81,7 @@ pub fn notebook_of(trays: [Tray]) -> Notebook {
 }
 
 pub const tumbler = "Time in the tumbler"
+pub const question = "Start a new tray?"
 pub const lost_tray = "Your saved tray couldn't be read, so this is a new one."
 
 // Opens the usual tray of seed 7, with its first rounds already answered.
@@ -100,6 +101,13 @@ pub fn open_tray(saved: Tray) -> BrowserTab {
 pub fn open_link(ending: Str, browser: Str = "tab") -> BrowserTab {
   tab = open_blank_tab(browser: browser)
   tab.set_frame_rate(4)
+  tab.visit("/{ending}")
+  tab
+}
+
+// Goes to the link in the same tab, or opens it in a new one.
+pub fn follow_link(tab: BrowserTab, ending: Str) -> BrowserTab {
+  if each(false, true) { return open_link(ending) }
   tab.visit("/{ending}")
   tab
 }
@@ -135,6 +143,8 @@ pub fn play(tab: BrowserTab, answers: [Int]) {
     tab.click(css(".controls > button"))
   }
 }
+
+pub fn outcomes(tab: BrowserTab) -> List<Text> { tab.texts(css(".tray strong")) }
 
 pub fn brief(tab: BrowserTab) -> List<Text> { tab.texts(css(".brief > *")) }
 

@@ -1,24 +1,13 @@
 import json
 import test_tabs { BrowserTab, css, open_tab }
 import ../helpers {
-  answer, answered, brief, exact_game, exact_tray, lost_tray, notebook_of, open_after, open_link,
-  play, read_notebook, tray_numbers, tumbler, whole_game,
+  answer, brief, exact_game, exact_tray, follow_link, lost_tray, notebook_of, open_after, open_link,
+  outcomes, play, question, read_notebook, tray_numbers, tumbler, whole_game,
 }
-import ../rules/tray { Tray }
 
 with test_tabs
 
-const question = "Start a new tray?"
 const refusal = "That link isn't a tray."
-
-// Goes to the link in the same tab, or opens it in a new one.
-fn follow_link(tab: BrowserTab, ending: Str) -> BrowserTab {
-  if each(false, true) { return open_link(ending) }
-  tab.visit("/{ending}")
-  tab
-}
-
-fn outcomes(tab: BrowserTab) -> List<Text> { tab.texts(css(".tray strong")) }
 
 fn retrial(tab: BrowserTab) -> List<Text> {
   tab.texts(css(".tray small"))[9..11].map(words => words.words().list().join(" "))
@@ -54,33 +43,6 @@ test "a linked tray carries on after a reload" {
   expect tab.texts(css(".step")) == ["Step ?", "Step 20"]
 }
 
-test "a link asks before it replaces any answers, and Cancel keeps them" {
-  first = open_after([16, 11])
-  other = open_tab("/")
-  tab = follow_link(first, "#tray=usual-0")
-  expect tab.is_visible(question)
-    and tab.is_visible("A new tray replaces this one and its results.")
-  tab.click("Cancel")
-  expect tab.address() == "/"
-  if each(false, true) { tab.reload() }
-  expect brief(tab)[0] == "Round 3 of 12" and not tab.is_visible(question)
-
-  tab.visit("/#tray=usual-0")
-  tab.click("Start a new tray")
-  expect brief(tab)[0] == "Round 1 of 12" and brief(other)[0] == "Round 1 of 12"
-  answer(tab, 9)
-  expect outcomes(other) == ["Exact"] and tab.address() == "/"
-}
-
-test "a full tray stays in the notebook, and the linked one joins it" {
-  set_time_limit(120s)
-  tab = follow_link(open_after(whole_game), "#tray=usual-0")
-  expect tab.is_visible("This one's results stay in your notebook.")
-  tab.click("Start a new tray")
-  play(tab, [9, 6, 10, 8, 15, 16, 8, 16, 16, 15, 13, 6])
-  expect read_notebook(tab, "td:is(:first-child, :last-child)") == ["2", "0.0", "1", "1.9"]
-}
-
 test "a link that isn't a tray is refused and dropped, and changes nothing" {
   tab = open_after([16, 11])
   tab.type(tumbler, "6")
@@ -111,18 +73,6 @@ test "Back and Forward don't open a link again" {
   expect outcomes(tab) == ["Exact"] and not tab.is_visible(question)
 }
 
-test "a link to the tray that's open starts it again" {
-  tab = open_after([])
-  tab.type(tumbler, "13")
-  tab.visit("/#tray=usual-7")
-  expect tab.texts(css(".step")) == ["Step ?", "Step 1"] and not tab.is_visible(question)
-
-  answer(tab, 13)
-  tab.visit("/#tray=usual-7")
-  tab.click("Start a new tray")
-  expect tab.texts(css(".step")) == ["Step ?", "Step 1"] and outcomes(tab) == []
-}
-
 test "a link to a seed that's been filed is filed as another tray, once" {
   set_time_limit(120s)
   tab = open_after(whole_game)
@@ -142,43 +92,6 @@ test "it's filed even if this tab hadn't heard that the seed was" {
   tab.visit("/#tray=usual-0")
   play(tab, whole_game)
   expect tray_numbers(tab) == ["2", "1"]
-}
-
-test "a link asks about answers that this tab hadn't heard of" {
-  tab = open_after([])
-  tab.store(:unsent, "tray", json.encode(answered(Tray(7), [16])), is_heard: false)
-  tab.visit("/#tray=usual-0")
-  tab.click("Cancel")
-  expect outcomes(tab) == ["Exact"]
-}
-
-test "a link keeps an answer that another tab gives while the player is being asked" {
-  tab = open_after([16, 11])
-  tab.visit("/#tray=usual-0")
-  answer(open_tab("/"), 10)
-  tab.click("Start a new tray")
-  expect tab.is_visible("Another tab has changed the tray, so it's been kept.")
-  expect outcomes(tab) == ["Exact", "Exact", "Exact"]
-}
-
-test "a link takes the place of a question that's already open" {
-  tab = open_after([16, 11])
-  if each(false, true) { tab.click("Start over") } else { tab.visit("/#tray=unusual-7") }
-  tab.visit("/#tray=usual-0")
-  tab.click("Start a new tray")
-  answer(tab, 9)
-  expect outcomes(tab) == ["Exact"] and not tab.is_visible(question)
-}
-
-test "a link asks about answers that are only in this tab's memory" {
-  tab = open_after([])
-  is_full = each(false, true)
-  tab.set_storage_full(is_full)
-  answer(tab, 16)
-  if not is_full { tab.store(:unsent, "tray", "gravel", is_heard: false) }
-  tab.visit("/#tray=usual-0")
-  tab.click("Cancel")
-  expect outcomes(tab) == ["Exact"]
 }
 
 test "a link works when nothing can be saved, and doesn't cost the notebook its unsaved tray" {

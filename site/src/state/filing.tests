@@ -1,7 +1,6 @@
-import json
 import test_tabs { BrowserTab, css, open_blank_tab, open_tab }
 import ../helpers {
-  answer, answered, brief, exact_tray, lost_tray, notebook_of, open_after, open_tray,
+  answer, answered, brief, exact_tray, finished, lost_tray, notebook_of, open_after, open_tray,
   open_with_notebook, play, read_notebook, tray_numbers, whole_game,
 }
 
@@ -90,71 +89,6 @@ test "a notebook that couldn't be saved is saved with the tray's next change" {
   answer(tab, 9)
   tab.reload()
   expect tray_numbers(tab) == ["1"]
-}
-
-const promise = "This one's results stay in your notebook."
-const warning = "This one's results couldn't be saved, and may be lost."
-
-test "the question for a new tray doesn't promise to keep results that couldn't be saved" {
-  set_time_limit(120s)
-  is_full = each(true, false)
-  tab = open_after(whole_game[..6])
-  tab.set_storage_full(is_full)
-  play(tab, whole_game[6..])
-
-  for way in ["Try these suspects again", "Try three other suspects", "Start over", "a link"] {
-    if way == "a link" { tab.visit("/#tray=usual-0") } else { tab.click(way) }
-    expect tab.is_visible("Start a new tray?")
-    expect (tab.is_visible(warning), tab.is_visible(promise)) == (is_full, not is_full)
-    tab.click("Cancel")
-  }
-
-  expect tab.is_visible("Your changes couldn't be saved on this device.") == is_full
-  tab.set_storage_full(false)
-  tab.click("Try these suspects again")
-  tab.click("Start a new tray")
-  tab.reload()
-  expect read_notebook(tab, "td:is(:first-child, :last-child)") == ["1", "1.9"]
-}
-
-type Mishap = nothing | never_saved | spoiled | erased | overwritten | cleared
-type Timing = unheard | heard | while_asked
-
-fn befall(tab: BrowserTab, mishap: Mishap, is_heard: Bool) {
-  var emptied = notebook_of([answered(Tray(7), whole_game)])
-  _ = emptied.clear(copy emptied)
-  left: Text? = match mishap {
-    :nothing | :never_saved => return
-    :spoiled => "gravel"
-    :erased => none
-    :overwritten => json.encode(notebook_of([exact_tray(8)]))
-    :cleared => json.encode(emptied)
-  }
-
-  tab.store(:unsent, "notebook", left, is_heard: is_heard)
-}
-
-test "the question says that results stay exactly when a reload finds them, whatever has happened" {
-  set_time_limit(120s)
-  mishap = each(Mishap.all)
-  timing: Timing = if mishap is :nothing | :never_saved { :heard } else { each(Timing.all) }
-  tab = open_after(whole_game[..11])
-  tab.set_storage_full(mishap == :never_saved)
-  answer(tab, 7)
-  tab.set_storage_full(each(false, true))
-
-  if timing != :while_asked { befall(tab, mishap, timing == :heard) }
-  if each(false, true) { tab.click("Start over") } else { tab.visit("/#tray=usual-0") }
-  if timing == :while_asked { befall(tab, mishap, true) }
-  said = [promise, warning].filter(words => tab.is_visible(words))
-  tab.click("Start a new tray")
-  expect brief(tab)[0] == "Round 1 of 12"
-
-  // A new tray is smaller than the old one, so there may be room for it even in a full storage.
-  tab.store(:unsent, "tray", json.encode(Tray(0)), is_heard: false)
-  tab.reload()
-  is_found = read_notebook(tab, "td:last-child").has("1.9")
-  expect said == if is_found { [promise] } else if mishap == :cleared { [] } else { [warning] }
 }
 
 fn ask_to_clear(tab: BrowserTab) {

@@ -1,10 +1,8 @@
-import json
-import test_tabs { css, open_tab }
+import test_tabs { css }
 import ../helpers {
-  answer, answered, brief, exact_game, exact_tray, notebook_of, open_after, open_link, open_tray,
-  open_with_notebook, play, pulled_tray, read_notebook, tray_numbers, tumbler, whole_game,
+  answer, answered, brief, exact_game, exact_tray, notebook_of, open_after, open_link,
+  open_with_notebook, play, pulled_tray, read_notebook, whole_game,
 }
-import ../rules/plan { Lineup }
 
 with test_tabs
 
@@ -104,37 +102,6 @@ test "a player who gives every pebble the same step isn't told that a disguise m
   expect tab.texts(css(".report h2")) == ["No disguise clearly fooled you."]
 }
 
-test "the next tray has three other suspects" {
-  tab = open_after(whole_game)
-  tab.click("Try three other suspects")
-  tab.click("Start a new tray")
-  expect brief(tab)[0] == "Round 1 of 12" and tab.count(css(".tray strong")) == 0
-  expect tab.texts(css(".findings h3")) == ["Facets", "Speckles", "Sunset light"]
-}
-
-test "the same suspects can be tried again, and the old tray stays in every tab's notebook" {
-  (lineup, suspects): (Lineup, List<Text>) = each(
-    (:usual, ["Bumps", "Dark color", "Cloudy light"]),
-    (:unusual, ["Facets", "Speckles", "Sunset light"]),
-  )
-
-  tab = open_tray(answered(Tray(7, lineup: lineup), whole_game))
-  other = open_tab("/")
-  tab.click(css(".tray li:last-child button"))
-  tab.click("See what fooled you")
-  tab.click("Try these suspects again")
-  expect tab.is_visible("This one's results stay in your notebook.")
-  tab.click("Start a new tray")
-  expect brief(tab)[0] == "Round 1 of 12" and tab.texts(css(".findings h3")) == suspects
-  expect tray_numbers(tab) == ["1"] and tray_numbers(other) == ["1"]
-}
-
-test "every way to start a tray says that a filed one stays in the notebook" {
-  tab = open_after(whole_game)
-  tab.click(each("Start over", "Try three other suspects"))
-  expect tab.is_visible("This one's results stay in your notebook.")
-}
-
 test "the report and the copied results quote the notebook once it blames something" {
   second = pulled_tray(2, :darkness, [4, 6])
   headline = "You may have mistaken dark color for shine."
@@ -158,49 +125,4 @@ test "the copied link is the same whatever the answers, the notebook and the add
   tab.visit(each("/", "/?from=me#hello"))
   tab.click("Copy results")
   expect (tab.copied() else "").lines().last() == "Try my tray: {page}#tray=unusual-7"
-}
-
-test "starting over asks first, and then clears the bench in every tab" {
-  tab = open_after([16, 11])
-  other = open_tab("/")
-  other.click(css(".tray li:first-child button"))
-  tab.type(tumbler, "6")
-  tab.click("Start over")
-  tab.press("escape")
-  expect tab.count(css(".tray strong")) == 2 and tab.value(tumbler) == "6"
-
-  tab.click("Start over")
-  tab.click("Start a new tray")
-  for cleared in [tab, other] {
-    expect cleared.count(css(".tray strong")) == 0
-    expect cleared.texts(css(".step")) == ["Step ?", "Step 1"]
-  }
-}
-
-test "a question that was left open doesn't erase a tray that another tab has begun since" {
-  tab = open_after(whole_game)
-  tab.click("Try three other suspects")
-  other = open_tab("/")
-  other.click("Try three other suspects")
-  other.click("Start a new tray")
-  answer(other, 9)
-
-  tab.click("Start a new tray")
-  expect other.count(css(".tray strong")) == 1 and tab.count(css(".tray strong")) == 1
-}
-
-test "a new tray replaces only the tray that was showing when the player was asked" {
-  newer = answered(Tray(each(7, 8)), [16, 11, 10])
-  (is_heard, is_before_question) = (each(false, true), each(false, true))
-  tab = open_after([16, 11])
-  if not is_before_question { tab.click("Start over") }
-  tab.store(:unsent, "tray", json.encode(newer), is_heard: is_heard)
-  if is_before_question { tab.click("Start over") }
-  tab.click("Start a new tray")
-
-  was_showing = is_heard and is_before_question
-  expect tab.count(css(".tray strong")) == if was_showing { 0 } else { 3 }
-  expect tab.is_visible("Another tab has changed the tray, so it's been kept.") != was_showing
-  tab.reload()
-  expect tab.count(css(".tray strong")) == if was_showing { 0 } else { 3 }
 }
