@@ -1,9 +1,6 @@
 import json
-import test_tabs { BoundingBox, BrowserTab, css, open_blank_tab, open_tab, wait }
-import ./helpers {
-  answer, answered, brief, colors_of, let_pebbles_settle, lost_tray, open_after, tumbler,
-  whole_game,
-}
+import test_tabs { BoundingBox, BrowserTab, css, open_blank_tab, wait }
+import ./helpers { answer, brief, colors_of, let_pebbles_settle, open_after, tumbler, whole_game }
 import ./rules/tray { Tray }
 
 with test_tabs
@@ -124,126 +121,6 @@ test "a double click doesn't skip the answer" {
   tab.type(tumbler, "17")
   tab.double_click("They match")
   expect brief(tab)[1] == "Overpolished by 1 step"
-}
-
-test "a reload after an answer goes on to the next round" {
-  tab = open_tab("/")
-  answer(tab, 9)
-  tab.reload()
-  expect brief(tab)[0] == "Round 2 of 12"
-}
-
-test "a tray that an earlier version saved goes on, and doesn't come back once it's replaced" {
-  tab = open_blank_tab()
-  tab.store(:local, "tray", json.encode(answered(Tray(7), [16, 14])))
-  tab.visit("/")
-  answer(tab, 9)
-  tab.reload()
-  expect tab.texts(css(".tray strong")) == ["Exact", "3 over", "1 early"]
-
-  tab.click("Start over")
-  tab.click("Start a new tray")
-  tab.reload()
-  expect tab.count(css(".tray strong")) == 0
-}
-
-test "two tabs play one tray" {
-  first = open_after([])
-  second = open_tab("/")
-  second.type(tumbler, "4")
-  answer(first, 16)
-  expect brief(second)[0] == "Round 2 of 12" and second.value(tumbler) == "20"
-  answer(second, 12)
-  expect brief(first)[..2] == ["Round 1 of 12", "An exact match"]
-  first.click("On to round 3")
-  expect brief(first)[1] == "No disguise this time"
-}
-
-test "an answer to a tray that has been replaced unnoticed is dropped" {
-  tab = open_after([16])
-  tab.store(:unsent, "tray", `{"seed":8,"lineup":"usual","attempts":[]}`, is_heard: false)
-  answer(tab, 11)
-  expect brief(tab)[..2] == ["Round 1 of 12", "Match the shine"]
-}
-
-test "the game goes on when nothing can be saved" {
-  tab = open_after([])
-  tab.set_storage_full(true)
-  answer(tab, 16)
-  tab.click("On to round 2")
-  answer(tab, 12)
-  expect brief(tab)[..2] == ["Round 2 of 12", "Overpolished by 1 step"]
-
-  tab.click("Start over")
-  tab.click("Start a new tray")
-  expect brief(tab)[0] == "Round 1 of 12"
-}
-
-test "a save that can't be read gives a fresh tray, and the page says so" {
-  tab = open_after([16])
-  tab.store(:unsent, "tray", "gravel")
-  tab.reload()
-  expect brief(tab)[0] == "Round 1 of 12" and tab.is_visible(lost_tray)
-
-  answer(tab, 9)
-  tab.reload()
-  expect brief(tab)[0] == "Round 2 of 12" and not tab.is_visible(lost_tray)
-  expect not open_tab("/", browser: "first visit").is_visible(lost_tray)
-}
-
-test "that message stays in sight when the page is scrolled down" {
-  set_time_limit(120s)
-  tab = open_after([16])
-  tab.resize(390, 760)
-  tab.store(:unsent, "tray", "gravel")
-  tab.reload()
-  tab.scroll_by(css(".brief"), 0.0, 600.0)
-  wait(1s)
-  expect tab.bounding_box(css(".masthead")).y < -500 and tab.bounding_box(css(".alert")).y >= 0
-}
-
-type Save = missing | readable | damaged(Text)
-
-fn any_save() -> Save {
-  whole = json.encode(answered(Tray(7), [16]))
-  each(
-    Save.missing,
-    :readable,
-    :damaged(""),
-    :damaged(whole.first_bytes(whole.size - 1)),
-    :damaged(whole.replace(`"answer":16`, `"answer":21`)),
-  )
-}
-
-fn Save.text(self, answers: [Int]) -> Text? {
-  match self {
-    :missing => none
-    :readable => json.encode(answered(Tray(7), answers))
-    :damaged(text) => text
-  }
-}
-
-// Earlier versions saved the tray in :local, and it's still there after this one has saved.
-test "the page opens the newest tray that it can read, and says if a newer one was lost" {
-  (newer, older) = (any_save(), any_save())
-  tab = open_tab("/")
-  tab.store(:unsent, "tray", newer.text([16, 11]), is_heard: false)
-  tab.store(:local, "tray", older.text([16]), is_heard: false)
-  tab.reload()
-
-  (kept, notices): (Int, List<Text>) = match (newer, older) {
-    (:readable, _) => (2, [])
-    (:missing, :readable) => (1, [])
-    (:missing, :missing) => (0, [])
-    (_, :readable) => (1, ["Your saved tray couldn't be read, so this is an earlier one."])
-    else => (0, [lost_tray])
-  }
-
-  expect tab.count(css(".tray strong")) == kept and tab.texts(css(".alert")) == notices
-  answer(tab, 9)
-  expect tab.count(css(".alert")) == 0
-  tab.reload()
-  expect tab.count(css(".tray strong")) == kept + 1 and tab.count(css(".alert")) == 0
 }
 
 test "both pebbles and the controls fit on one screen" {

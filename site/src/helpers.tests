@@ -82,6 +82,7 @@ pub fn notebook_of(trays: [Tray]) -> Notebook {
 
 pub const tumbler = "Time in the tumbler"
 pub const question = "Start a new tray?"
+pub const lost_notebook = "Your notebook couldn't be read, so this is a new one."
 pub const lost_tray = "Your saved tray couldn't be read, so this is a new one."
 
 // Opens the usual tray of seed 7, with its first rounds already answered.

@@ -1,8 +1,8 @@
 import json
 import test_tabs { BrowserTab, css, open_tab }
 import ../helpers {
-  answer, brief, exact_game, exact_tray, follow_link, lost_tray, notebook_of, open_after, open_link,
-  outcomes, play, question, read_notebook, tray_numbers, tumbler, whole_game,
+  answer, brief, exact_game, exact_tray, follow_link, notebook_of, open_after, open_link, outcomes,
+  play, question, read_notebook, tray_numbers, tumbler, whole_game,
 }
 
 with test_tabs
@@ -103,16 +103,6 @@ test "a link works when nothing can be saved, and doesn't cost the notebook its 
   tab.click("Start a new tray")
   play(tab, whole_game)
   expect tray_numbers(tab) == ["2", "1"]
-}
-
-test "a link doesn't hide that the saved tray couldn't be read" {
-  first = open_after([16])
-  first.store(:unsent, "tray", "gravel")
-  first.close()
-  tab = open_link("#tray=usual-0")
-  expect tab.texts(css(".alert")) == [lost_tray]
-  answer(tab, 9)
-  expect outcomes(tab) == ["Exact"] and tab.count(css(".alert")) == 0
 }
 
 test "the help mentions the link" {

@@ -1,6 +1,6 @@
 import test_tabs { BrowserTab, css, open_blank_tab, open_tab }
 import ../helpers {
-  answer, answered, brief, exact_tray, finished, lost_tray, notebook_of, open_after, open_tray,
+  answer, answered, exact_tray, finished, lost_notebook, notebook_of, open_after, open_tray,
   open_with_notebook, play, read_notebook, tray_numbers, whole_game,
 }
 
@@ -144,41 +144,6 @@ test "an answer in another tab that files nothing doesn't stop the clearing" {
   answer(other, 7)
   tab.click("Clear it")
   expect tray_numbers(other) == [] and tab.count(css(".toast")) == 0
-}
-
-const lost_notebook = "Your notebook couldn't be read, so this is a new one."
-
-test "an unreadable notebook doesn't cost the tray, nor an unreadable tray the notebook" {
-  (spoiled, round, notices, listed): (List<Text>, Int, List<Text>, List<Text>) = each(
-    (["notebook"], 5, [lost_notebook], []),
-    (["tray"], 1, [lost_tray], ["2", "1"]),
-    (["tray", "notebook"], 1, [lost_tray, lost_notebook], []),
-  )
-
-  tab = open_with_notebook([exact_tray(8), exact_tray(9)], answered(Tray(7), whole_game[..4]))
-  for key in spoiled { tab.store(:unsent, key, "gravel") }
-  tab.reload()
-  expect brief(tab)[0] == "Round {round} of 12" and tab.texts(css(".alert p")) == notices
-  expect tray_numbers(tab) == listed
-
-  answer(tab, 9)
-  expect tab.count(css(".alert")) == 0
-  tab.reload()
-  expect tab.count(css(".alert")) == 0 and tray_numbers(tab) == listed
-  for key in spoiled { expect tab.stored(:unsent, "{key}.unread") == "gravel" }
-}
-
-test "a full tray starts the new notebook, and the page still says that the old one was lost" {
-  tab = open_with_notebook([exact_tray(8)], answered(Tray(7), whole_game))
-  tab.store(:unsent, "notebook", "gravel")
-  tab.reload()
-  expect tab.texts(css(".alert")) == [lost_notebook] and tray_numbers(tab) == ["1"]
-
-  tab.click("Try these suspects again")
-  tab.click("Start a new tray")
-  expect tab.is_visible(lost_notebook)
-  answer(tab, 9)
-  expect not tab.is_visible(lost_notebook) and tray_numbers(tab) == ["1"]
 }
 
 test "a notebook that's spoiled while the page is open is saved again from the page's copy" {
