@@ -6,7 +6,8 @@ import { readFileSync } from "node:fs";
 import { withChromium } from "./chromium.mjs";
 import { readRound, reduceMotion } from "./playing.mjs";
 
-// For each of seed 7's rounds, the seeds that give it each match from 5 to 16. See workbench.tests.
+// For each of seed 7's rounds, these seeds give it each match from 5 to 16. hidden_step.tests, in
+// the same folder, finds them.
 const twinSeeds = JSON.parse(readFileSync("site/src/views/twin_seeds.json"));
 const lowestMatch = 5;
 

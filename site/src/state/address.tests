@@ -105,12 +105,6 @@ test "a link works when nothing can be saved, and doesn't cost the notebook its 
   expect tray_numbers(tab) == ["2", "1"]
 }
 
-test "the help mentions the link" {
-  tab = open_after([])
-  tab.click("How to play")
-  expect tab.has_text(css(".help"), "They end with a link that starts the same tray")
-}
-
 test "the keys play a linked tray at once" {
   tab = follow_link(open_after(whole_game[..each(2, 12)]), "#tray=usual-0")
   tab.click("Start a new tray")

@@ -1,6 +1,6 @@
 import test_tabs { BrowserTab, css, wait }
 import ../helpers {
-  answer, answered, colors_of, let_pebbles_settle, next_round_of, open_after, open_tray,
+  answer, answered, brief, colors_of, let_pebbles_settle, next_round_of, open_after, open_tray,
   shows_picture, tumbler, whole_game,
 }
 import ../rules/looks { Look }
@@ -100,4 +100,47 @@ test "a pebble whose canvas is slow to come back says so, until it has" {
 
   tab.fire_event(css("{reference} .pebble"), "contextrestored")
   expect tab.texts(css(".stage [role=alert]")) == []
+}
+
+test "after the reveal, the two drawings are identical at the matching step and not beside it" {
+  set_time_limit(120s)
+  tab = open_after([])
+  tab.type(tumbler, "16")
+  let_pebbles_settle()
+  to_match = colors_of(tab, "Reference")
+  expect to_match[7].r > to_match[7].g + 20 and to_match[7].a == 255
+  expect colors_of(tab, "Your pebble") != to_match
+
+  tab.click("They match")
+  let_pebbles_settle()
+  expect colors_of(tab, "Your pebble") == to_match
+
+  tab.click("Advance")
+  let_pebbles_settle()
+  expect colors_of(tab, "Your pebble") != to_match and colors_of(tab, "Reference") == to_match
+  expect brief(tab)[1] == "An exact match"
+}
+
+test "with reduced motion, the reveal is immediate, for the window's picture too" {
+  set_time_limit(120s)
+  tab = open_after([])
+  tab.set_reduced_motion(true)
+  tab.reload()
+  wait(500ms)
+  (left, right) = (css(".stage:nth-child(1) .window"), css(".stage:nth-child(2) .window"))
+  expect tab.color_at(left, 20.0, 10.0) != tab.color_at(right, 20.0, 10.0)
+
+  answer(tab, 16)
+  wait(600ms)
+  expect tab.color_at(left, 20.0, 10.0) == tab.color_at(right, 20.0, 10.0)
+  expect colors_of(tab, "Your pebble") == colors_of(tab, "Reference")
+}
+
+test "each table is lit by its own window" {
+  set_time_limit(120s)
+  tab = open_after([])
+  wait(500ms)
+  noon = tab.color_at(css(".stage:nth-child(1) .tabletop"), 80.0, 80.0)
+  skylight = tab.color_at(css(".stage:nth-child(2) .tabletop"), 80.0, 80.0)
+  expect noon.r > noon.b and skylight.r < skylight.b
 }

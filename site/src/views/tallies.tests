@@ -71,7 +71,7 @@ test "a small slip counts as little sway, and a larger one leaves the suspect un
   expect read_notebook(tab, "h2") == [nothing_known]
 }
 
-test "a player who answers 10 in every round isn't told that they see past anything" {
+test "a player who answers 10 in every round is told only that a suspect sways them little" {
   trays = List.filled_by(3, i => answered(Tray(u32(i + 1)), [10; 12]))
   tab = open_with_notebook(trays[..2], trays[2])
   expect read_notebook(tab, ":is({bumps}, {darkness}, {cloud}) .ruling") == [

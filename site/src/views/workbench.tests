@@ -1,24 +1,89 @@
-import json
-import test_tabs { BrowserTab, css }
-import ../helpers { answer, answered, next_round_of, open_after, open_tray, tumbler, whole_game }
-import ../rules/plan { Lineup }
-import ../rules/rounds { Round, highest_target, lowest_target }
-import ../rules/tray { Tray }
+import test_tabs { css }
+import ../helpers { answer, brief, colors_of, let_pebbles_settle, open_after, tumbler }
 
 with test_tabs
 
-test "in every round, the reference's step shows after the answer and not before" {
-  var saved = Tray(7, lineup: each(Lineup.usual, :unusual))
-  tab = open_tray(saved)
-  for step in whole_game {
-    target = next_round_of(saved).target
-    expect tab.texts(css(".step"))[0] == "Step ?" and tab.count(css(".scale .target")) == 0
-    answer(tab, step)
-    expect tab.texts(css(".step")) == ["Step {target}", "Step {step}"]
-    expect tab.texts(css(".scale .target")) == ["{target}"]
-    tab.press("enter")
-    saved = answered(saved, [step])
+test "a round keeps its answer hidden until the player has given theirs" {
+  tab = open_after([])
+  expect brief(tab)[..2] == ["Round 1 of 12", "Match the shine"]
+  expect tab.texts(css(".look"))
+    == ["Smooth red jasper, noon window", "Rippled black basalt, skylight"]
+  expect tab.texts(css(".step")) == ["Step ?", "Step 1"]
+  expect tab.count(css(".scale .target")) == 0 and tab.is_disabled("They match")
+
+  answer(tab, 13)
+  expect brief(tab) == [
+    "Round 1 of 12",
+    "Stopped 3 steps early",
+    "You chose step 13, and the reference is at step 16.",
+  ]
+  expect tab.texts(css(".look"))
+    == ["Smooth red jasper, noon window", "Smooth red jasper, noon window"]
+  expect tab.texts(css(".step")) == ["Step 16", "Step 13"]
+  expect tab.texts(css(".scale .target")) == ["16"] and tab.texts(css(".scale .answer")) == ["13"]
+
+  tab.click("On to round 2")
+  expect tab.texts(css(".step")) == ["Step ?", "Step 20"]
+  expect tab.value(tumbler) == "20" and tab.is_focused(tumbler) and tab.is_disabled("They match")
+}
+
+test "a trial names its one difference" {
+  tab = open_after([16, 11, 10, 7, 12])
+  expect brief(tab) == [
+    "Round 6 of 12",
+    "Only the lighting differs",
+    "The suspect is cloudy light, on the reference. Can you see past it?",
+  ]
+  expect tab.texts(css(".look"))
+    == ["Bumpy red jasper, overcast sky", "Bumpy red jasper, noon window"]
+}
+
+test "a double click doesn't skip the answer" {
+  tab = open_after([])
+  tab.type(tumbler, "17")
+  tab.double_click("They match")
+  expect brief(tab)[1] == "Overpolished by 1 step"
+}
+
+test "each difference can be put back after the answer, and taken off again" {
+  set_time_limit(120s)
+  tab = open_after([])
+  expect not tab.is_visible(css(".disguises"))
+  answer(tab, 16)
+  expect tab.texts(css(".disguises button")) == ["Shape", "Color", "Lighting"]
+  for (button, look) in [
+    ("Shape", "Rippled red jasper, noon window"),
+    ("Color", "Smooth black basalt, noon window"),
+    ("Lighting", "Smooth red jasper, skylight"),
+  ] {
+    tab.click(button)
+    let_pebbles_settle()
+    expect tab.texts(css(".look"))[1] == look and tab.attribute(button, "aria-pressed") == "true"
+    expect colors_of(tab, "Your pebble") != colors_of(tab, "Reference")
+    tab.click(button)
   }
+
+  let_pebbles_settle()
+  expect colors_of(tab, "Your pebble") == colors_of(tab, "Reference")
+}
+
+test "only a round's own differences are offered" {
+  tab = open_after([16, 11])
+  answer(tab, 10)
+  expect not tab.is_visible(css(".disguises"))
+  tab.click("On to round 4")
+  answer(tab, 10)
+  expect tab.texts(css(".disguises button")) == ["Shape"]
+}
+
+test "the polish isn't called unchanged once the tumbler has left the answer" {
+  tab = open_after([])
+  answer(tab, 13)
+  tab.click("Shape")
+  tab.type(tumbler, "18")
+  expect tab.texts(css(".disguises p")) == ["Press again to undo:"]
+  tab.type(tumbler, "13")
+  expect tab.texts(css(".disguises p")) == ["The polish is unchanged. Press again to undo:"]
 }
 
 test "whatever is put back, and wherever the tumbler is, the line over the differences is true" {
@@ -41,84 +106,4 @@ test "whatever is put back, and wherever the tumbler is, the line over the diffe
       expect tab.texts(css(".disguises p")) == [line]
     }
   }
-}
-
-// These are the rounds of a player who never misses.
-fn flawless_rounds(seed: u32, lineup: Lineup) -> List<Round> {
-  plan.rounds_for(seed, lineup, lineup.suspects[0])
-}
-
-// Finds a seed whose round at `position` is seed 7's with another matching step, and which has had
-// the same kinds of round before it.
-fn twin_seed(lineup: Lineup, position: Int) -> u32 {
-  ours = flawless_rounds(7, lineup)
-  for seed in 0..1_000_000 {
-    theirs = flawless_rounds(u32(seed), lineup)
-    (one, other) = (ours[position], theirs[position])
-    if (one.reference, one.yours, one.start) == (other.reference, other.yours, other.start)
-        and ours[..position + 1].map(it => it.kind) == theirs[..position + 1].map(it => it.kind)
-        and one.target != other.target {
-      return u32(seed)
-    }
-  }
-
-  panic("there's no twin")
-}
-
-// All of the page's words and controls. The scale may only mark the step that the tumbler is at.
-fn appearance(tab: BrowserTab) -> Text {
-  spoken_step = tab.attribute(tumbler, "aria-valuetext") else ""
-  expect tab.texts(css(".scale [class]:not([class=''])")) == [tab.value(tumbler)]
-  "{tab.title()}\n{tab.screen()}\n{spoken_step}"
-}
-
-// How a round looks as it opens, and then with the tumbler at each step.
-fn appearances(seed: u32, lineup: Lineup, position: Int) -> List<Text> {
-  answers = flawless_rounds(seed, lineup)[..position].map(round => Int(round.target))
-  tab = open_tray(answered(Tray(seed, lineup: lineup), answers))
-  var seen: List<Text> = [appearance(tab)]
-  for step in 1..=20 {
-    tab.type(tumbler, "{step}")
-    seen.push(appearance(tab))
-  }
-
-  tab.close()
-  seen
-}
-
-test "until the answer, no word or mark on the page depends on the matching step" {
-  set_time_limit(120s)
-  (lineup, position) = (each(Lineup.usual, :unusual), each(0..well_count))
-  expect appearances(7, lineup, position)
-    == appearances(twin_seed(lineup, position), lineup, position)
-}
-
-// For each round of seed 7's flawless tray, these are the first seeds that have the same round in
-// that place with its match at step 5, at step 6 and so on.
-fn twins_for_each_match(lineup: Lineup) -> List<List<u32>> {
-  ours = flawless_rounds(7, lineup)
-  var twins = List.filled(well_count, Map<Int, u32>()), seed: u32 = 0
-  while twins.any(seeds => seeds.size <= highest_target - lowest_target) {
-    for position, other in flawless_rounds(seed, lineup) {
-      one = ours[position]
-      if (one.kind, one.reference, one.yours, one.start)
-          == (other.kind, other.reference, other.yours, other.start) {
-        _ = twins[position].get_or_insert(other.target, seed)
-      }
-    }
-
-    seed += 1
-  }
-
-  twins.map(
-    seeds => seeds.keys().sorted().map(target => seeds.get(target) else panic("it's a key"))
-  )
-}
-
-const twin_seeds: [u8] = embed "twin_seeds.json"
-
-test "test/hidden_step.mjs has the right seeds" {
-  set_time_limit(120s)
-  lineup = each(Lineup.usual, :unusual)
-  expect json.decode<List<List<u32>>>(twin_seeds.utf8_lossy()) == twins_for_each_match(lineup)
 }
