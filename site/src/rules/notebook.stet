@@ -20,6 +20,7 @@ pub type Notebook { pub readonly trays: List<Tray>, last_number: Size, filed_ids
     every earlier in 0..later { @trays[earlier].id() != @trays[later].id() }
   }
 
+// The field was named when every tray's id was its seed. Players' saves still have that name.
 pub Notebook is Json { filed_ids as "filed_seeds" }
 
 pub fn Notebook.new() -> Notebook {

@@ -36,9 +36,9 @@ pub type Kind = mixed | control | trial(suspect: Suspect, wearer: Side)
 
 // The reference keeps this far from both ends of the range, so a player can miss in either
 // direction.
-const margin = 4
-pub const lowest_target = first_step + margin
-pub const highest_target = last_step - margin
+const room_to_miss = 4
+pub const lowest_target = first_step + room_to_miss
+pub const highest_target = last_step - room_to_miss
 
 pub type Target = Int where lowest_target <= it <= highest_target
 

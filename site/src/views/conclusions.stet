@@ -6,6 +6,7 @@ import ../rules/links
 import ../rules/rounds { Suspect }
 import ../rules/tally { Tally }
 import ../rules/tray { Tray }
+import ./wording
 
 pub fn listed(words: [Str]) -> Text {
   if words.size < 2 { return words.join("") }
@@ -85,15 +86,11 @@ pub fn notebook_line(tallies: [Tally]) -> Text? {
   "Your notebook says: {notebook_headline(tallies)}"
 }
 
-fn dot(miss: Int) -> Str {
-  if miss > 0 { "🟠" } else if miss < 0 { "🔵" } else { "🟢" }
-}
-
 // This is for pasting into a message. `address` is the page's own.
 pub fn summary(results: Tray, tallies: [Tally], address: Str) -> Text {
   var text = """
     How Polished Is That Pebble?
-    {results.attempts.map(attempt => dot(attempt.miss())).join("")}
+    {results.attempts.map(attempt => wording.tone(attempt.miss()).dot).join("")}
     {results.exact_matches()} exact, and {results.average_miss().rounded()} steps off on average.
     “{tray_headline(results.findings())}”
     """

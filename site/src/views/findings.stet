@@ -1,14 +1,10 @@
 // A card for each suspect, with its trials and what they add up to.
 import ../rules/evidence { Finding }
-import ../rules/looks { Look }
 import ../rules/rounds { Attempt, Side, Suspect }
 import ../rules/tray { Tray }
 import ./conclusions
-import ./pictures { Thumbnail }
+import ./samples { PlainPebble, SuspectPebble, sample_step }
 import ./wording
-
-const sample_look = Look { shape: :smooth, color: :green, light: :noon }
-const sample_step = 11
 
 pub view Findings(results: Tray) {
   <section class="findings" aria-label="The suspects">
@@ -30,14 +26,10 @@ pub view Findings(results: Tray) {
 
 view Sample(suspect: Suspect) {
   <figure>
-    <Thumbnail look={suspect.take_off(sample_look)} step={sample_step}/>
+    <PlainPebble suspect={suspect}/>
     <SuspectPebble suspect={suspect}/>
     <figcaption>"Both are at step {sample_step}"</figcaption>
   </figure>
-}
-
-pub view SuspectPebble(suspect: Suspect) {
-  <Thumbnail look={suspect.put_on(sample_look)} step={sample_step}/>
 }
 
 view Trials(suspect: Suspect, attempts: [Attempt]) {
@@ -56,7 +48,7 @@ view Trials(suspect: Suspect, attempts: [Attempt]) {
 
 // The bar starts at the match, and runs left for stopping early or right for overpolishing.
 view Trial(wearer: Side, miss: Int, widest: Int) {
-  <li class={wording.tone(miss)}>
+  <li class={wording.tone(miss).name}>
     <span class="wearer">"On {wording.wearer_name(wearer)}"</span>
     <svg viewBox="{-widest} 0 {2 * widest} 10" preserveAspectRatio="none" aria-hidden="true">
       <rect x={min(miss, 0)} y="3" width={miss.abs()} height="4"/>

@@ -1,6 +1,7 @@
 import test_tabs { css, wait }
 import ../helpers { open_after, open_tray, shows_picture, whole_game }
 import ../render/studio
+import ../rules/looks { Look }
 
 with test_tabs
 

@@ -54,7 +54,6 @@ figure {
 svg {
   display: block;
   width: 100%;
-  height: 120px;
   border-radius: 6px;
   background: #0004;
 }

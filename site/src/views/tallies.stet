@@ -2,7 +2,8 @@
 import ../rules/blame { telling_gap }
 import ../rules/tally { Tally }
 import ./conclusions
-import ./findings { SuspectPebble }
+import ./samples { SuspectPebble }
+import ./wording
 
 pub view Tallies(tallies: List<Tally>) {
   // Every card has the same scale, which fits the strongest pull.
@@ -32,13 +33,15 @@ pub view Tallies(tallies: List<Tally>) {
 }
 
 const telling_pull = F64(telling_gap) / 2.0
+
+// These are in pixels. No dot is drawn in the strip at the top or the bottom, which holds a label.
 const chart_height = 120.0
+const label_strip = 18.0
 
-// How far down the chart a pull is drawn. The edges are left for the labels.
-fn depth(pull: F64, reach: F64) -> F64 { chart_height / 2.0 - 42.0 * pull / reach }
-
-fn tone(pull: F64) -> Literal {
-  if pull > 0.0 { "over" } else if pull < 0.0 { "early" } else { "exact" }
+// How far down the chart a pull is drawn. Zero is in the middle, and `reach` touches the top strip.
+fn depth(pull: F64, reach: F64) -> F64 {
+  middle = chart_height / 2.0
+  middle - (middle - label_strip) * pull / reach
 }
 
 view Pulls(found: Tally, reach: F64) {
@@ -46,7 +49,7 @@ view Pulls(found: Tally, reach: F64) {
   (known_average, known_margin) = (found.average()?.to_float(), found.margin()?.to_float())
 
   <figure>
-    <svg height={chart_height} aria-hidden="true">
+    <svg style.height="{chart_height}px" aria-hidden="true">
       if known_average is some(average) and known_margin is some(margin) {
         (top, bottom) = (depth(average + margin, reach), depth(average - margin, reach))
         <rect class="margin" y={top} width="100%" height={bottom - top}/>
@@ -60,7 +63,7 @@ view Pulls(found: Tally, reach: F64) {
       }
       for i, pull in pulls key i {
         <circle
-          class={tone(pull)}
+          class={wording.tone(found.gaps[i]).name}
           cx="{100.0 * (F64(i) + 0.5) / F64(pulls.size)}%"
           cy={depth(pull, reach)}
           r={if pulls.size > 24 { 2.3 } else { 4.0 }}

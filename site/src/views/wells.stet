@@ -27,7 +27,9 @@ view FilledWell(position: Int, attempt: Attempt) {
   <button class="plain" on.click={game.review(position)}>
     <span class="well"><Thumbnail look={attempt.round.yours} step={attempt.answer}/></span>
     <span class="sr-only">"Round {position + 1}: "</span>
-    <strong class={wording.tone(attempt.miss())}>{wording.short_outcome(attempt.miss())}</strong>
+    <strong class={wording.tone(attempt.miss()).name}>
+      {wording.short_outcome(attempt.miss())}
+    </strong>
     <small>{wording.disguise(attempt.round.kind)}</small>
   </button>
 }

@@ -43,9 +43,16 @@ pub table disguise(kind: Kind) -> Text {
   :trial(suspect, :reference) => "{suspect.label}\non reference"
 }
 
-// The class that gives a miss its color.
-pub fn tone(miss: Int) -> Literal {
-  if miss > 0 { "over" } else if miss < 0 { "early" } else { "exact" }
+// A miss has the same color everywhere. A tone's name is its class in style.css, and `dot` is for
+// plain text.
+pub table Tone | dot: Str {
+  over         | "🟠"
+  early        | "🔵"
+  exact        | "🟢"
+}
+
+pub fn tone(miss: Int) -> Tone {
+  if miss > 0 { :over } else if miss < 0 { :early } else { :exact }
 }
 
 pub fn comparison(attempt: Attempt) -> Text {

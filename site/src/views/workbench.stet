@@ -52,7 +52,7 @@ view Brief(shown: Bench) {
   <div class="brief" id="brief" aria-live="polite">
     <span class="eyebrow">"Round {game.position + 1} of {well_count}"</span>
     if shown.attempt() is some(attempt) {
-      <h2 class={wording.tone(attempt.miss())}>{wording.outcome(attempt.miss())}</h2>
+      <h2 class={wording.tone(attempt.miss()).name}>{wording.outcome(attempt.miss())}</h2>
       <p>{wording.comparison(attempt)}</p>
     } else {
       <h2>{wording.challenge(shown.round.kind)}</h2>
